@@ -1,0 +1,14 @@
+// The six boats. Each is known by its berth, counted from the left.
+
+pub const fleet_size = 6
+
+pub type Berth = Int where 0 <= it < fleet_size
+
+pub table boat_name(berth: Berth) -> Str {
+  0    => "Avocet"
+  1    => "Bittern"
+  2    => "Curlew"
+  3    => "Dunlin"
+  4    => "Eider"
+  else => "Fulmar"
+}

@@ -1,0 +1,114 @@
+// Where every card is, and the moves that take cards from one pile to another.
+import random
+import ./cards { Card, is_run }
+import ./fleet { Berth, fleet_size }
+
+pub const stock_size = 24
+
+// The piles that are face up. The coil is the spare rope on the quay, where drawn cards land.
+pub type Pile = rope(Berth) | coil
+
+// The cards of a pile from the position `start` to its end.
+pub data Grip { pile: Pile, start: Size }
+pub data Move { grip: Grip, to: Pile }
+
+// No length is stored, so a rope's length can't disagree with its cards.
+pub type Tableau {
+  pub readonly ropes: List<List<Card>>,
+  pub readonly coil: List<Card>,
+  pub readonly stock: List<Card>,
+}
+  claim @ropes.size == fleet_size and @stock.size <= stock_size
+  // Every card is in exactly one place.
+  claim every card: Card {
+    @ropes.sum(rope => rope.count_of(card)) + @coil.count_of(card) + @stock.count_of(card) == 1
+  }
+
+// Shuffles the pack and cuts it into the stock and the coil. The ropes are left bare.
+pub fn Tableau.shuffled(edit rng: random.Rng) -> Tableau {
+  claim result.stock.size == stock_size
+
+  var pack = cards.pack()
+  rng.shuffle(edit pack)
+  Tableau {
+    ropes: List.filled(fleet_size, List<Card>()),
+    coil: pack[stock_size..],
+    stock: pack[..stock_size],
+  }
+}
+
+// Deals a rope from the coil, taking each card that won't make it longer than `length`.
+pub fn Tableau.lay_rope(edit self, berth: Berth, length: Int) {
+  while @coil.find_where(card => @length(berth) + card.value() <= length) is some(at) {
+    card = @coil.remove(at)
+    @ropes[berth].push(card)
+  }
+}
+
+pub fn Tableau.cards(self, pile: Pile) -> [Card] {
+  match pile {
+    :rope(berth) => @ropes[berth]
+    :coil => @coil
+  }
+}
+
+pub fn Tableau.length(self, berth: Berth) -> Int {
+  claim result == @ropes[berth].sum(card => card.value())
+
+  @ropes[berth].sum(card => card.value())
+}
+
+// A rope gives up any run at its end, but the coil only gives up its top card.
+pub fn Tableau.can_lift(self, grip: Grip) -> Bool {
+  pile = @cards(grip.pile)
+  if grip.start >= pile.size { return false }
+  if grip.pile == :coil { grip.start == pile.size - 1 } else { is_run(pile[grip.start..]) }
+}
+
+// A run goes onto an end that matches its first card, or onto an empty pile.
+pub fn Tableau.allows(self, move: Move) -> Bool {
+  if move.to == move.grip.pile or not @can_lift(move.grip) { return false }
+  end = @cards(move.to).last() else return true
+  end.matches(@cards(move.grip.pile)[move.grip.start])
+}
+
+// Returns false, and changes nothing, if the move isn't allowed.
+pub fn Tableau.shift(edit self, move: Move) -> Bool {
+  spec source = (old self).cards(move.grip.pile)
+  claim result == (old self).allows(move)
+  claim result or identical(self, old self)
+  claim @stock == old @stock
+  claim if result {
+    @cards(move.grip.pile) == source[..move.grip.start]
+      and @cards(move.to) == (old self).cards(move.to) + source[move.grip.start..]
+  }
+
+  claim every pile: Pile {
+    pile == move.grip.pile or pile == move.to or @cards(pile) == (old self).cards(pile)
+  }
+
+  if not @allows(move) { return false }
+  run: List<Card> = @cards(move.grip.pile)[move.grip.start..]
+  match move.grip.pile {
+    :rope(berth) => @ropes[berth].truncate(move.grip.start)
+    :coil => @coil.truncate(move.grip.start)
+  }
+
+  match move.to {
+    :rope(berth) => @ropes[berth].extend(run)
+    :coil => @coil.extend(run)
+  }
+
+  true
+}
+
+// Turns the top card of the stock, which is its last, onto the coil.
+pub fn Tableau.draw(edit self) {
+  require not @stock.is_empty()
+  claim identical(@ropes, old @ropes)
+  claim @stock.size == old @stock.size - 1
+  claim @coil == old @coil + [(old @stock)[@stock.size]]
+
+  card = @stock.remove(@stock.size - 1)
+  @coil.push(card)
+}
