@@ -39,6 +39,8 @@ pub fn Tableau.shuffled(edit rng: random.Rng) -> Tableau {
 
 // Deals a rope from the coil, taking each card that won't make it longer than `length`.
 pub fn Tableau.lay_rope(edit self, berth: Berth, length: Int) {
+  claim @stock == old @stock
+
   while @coil.find_where(card => @length(berth) + card.value() <= length) is some(at) {
     card = @coil.remove(at)
     @ropes[berth].push(card)
@@ -57,6 +59,8 @@ pub fn Tableau.length(self, berth: Berth) -> Int {
 
   @ropes[berth].sum(card => card.value())
 }
+
+pub fn Tableau.lengths(self) -> List<Int> { List.filled_by(fleet_size, berth => @length(berth)) }
 
 // A rope gives up any run at its end, but the coil only gives up its top card.
 pub fn Tableau.can_lift(self, grip: Grip) -> Bool {

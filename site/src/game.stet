@@ -1,0 +1,117 @@
+// One game: the hours, the moves that each allows, the harbor warning, and how it all ends.
+import random
+import ./fleet { Berth, fleet_size }
+import ./hazards { Gap, Hazard, swinging_room }
+import ./tableau { Move, Tableau }
+import ./tides { Hour, Tides, last_hour }
+
+// One boat is dealt no slack, so that there's something to do in the first hour.
+const dealt_slack = [0, 3, 4, 4, 5, 5]
+
+pub type Step = shift(Move) | draw
+
+pub type Game {
+  pub readonly tides: Tides,
+  pub readonly tableau: Tableau,
+  pub readonly moves_left: u8,
+
+  // What the latest draw did to the fleet. Any mishap ends the game.
+  pub readonly mishaps: List<Hazard>,
+}
+  claim @moves_left <= @tides.moves_an_hour
+
+pub fn Game.new(tides: Tides, seed: Int) -> Game {
+  claim result.hour() == 0 and not result.is_over()
+
+  var rng = random.new(seed)
+  var dealt = Tableau.shuffled(edit rng)
+  var slack = copy dealt_slack
+  rng.shuffle(edit slack)
+  for berth in 0..fleet_size { dealt.lay_rope(berth, tides.high_water() + slack[berth]) }
+  Game { tides, tableau: dealt, moves_left: tides.moves_an_hour, mishaps: [] }
+}
+
+// Each card that's drawn is an hour of the tide.
+pub fn Game.hour(self) -> Hour { last_hour - @tableau.stock.size }
+
+pub fn Game.drop(self) -> Int { @tides.drop(@hour()) }
+
+// The water stays where it is once the game is over.
+pub fn Game.next_drop(self) -> Int {
+  if @is_over() { @drop() } else { @tides.drop(@hour() + 1) }
+}
+
+pub fn Game.is_lost(self) -> Bool { not @mishaps.is_empty() }
+
+pub fn Game.is_won(self) -> Bool { @hour() == last_hour and not @is_lost() }
+
+pub fn Game.is_over(self) -> Bool { @is_won() or @is_lost() }
+
+spec fn Game.next_slack(self, berth: Int) -> Int {
+  @tableau.ropes[berth].sum(card => card.value()) - @tides.drop(@hour() + 1)
+}
+
+spec fn Game.would_hit(self, berth: Int, neighbor: Int) -> Bool {
+  0 <= neighbor < fleet_size
+    and max(@next_slack(berth), 0) + max(@next_slack(neighbor), 0) > swinging_room
+}
+
+// The harbor warning.
+pub fn Game.warning(self) -> List<Hazard> {
+  // It names every boat that would snap or collide at the next step, and no other.
+  claim if not @is_over() {
+    every berth: Berth {
+      result.any(hazard => hazard.involves(berth))
+        == (@next_slack(berth) < 0 or @would_hit(berth, berth - 1) or @would_hit(berth, berth + 1))
+    }
+  }
+
+  if @is_over() { return [] }
+  hazards.find(@tableau.lengths(), @next_drop())
+}
+
+pub fn Game.can_move(self) -> Bool { @moves_left > 0 and not @is_over() }
+
+// Returns false, and changes nothing, if the move isn't allowed.
+pub fn Game.shift(edit self, move: Move) -> Bool {
+  claim result == ((old self).can_move() and (old @tableau).allows(move))
+  claim if result { @moves_left == old @moves_left - 1 } else { identical(self, old self) }
+  claim @hour() == (old self).hour() and @mishaps == old @mishaps
+
+  if not @can_move() or not @tableau.shift(move) { return false }
+  @moves_left -= 1
+  true
+}
+
+// Draws a card and moves the tide. Returns false, and changes nothing, if the game is over.
+pub fn Game.draw(edit self) -> Bool {
+  claim result == not (old self).is_over()
+  claim if result { @hour() == (old self).hour() + 1 } else { identical(self, old self) }
+
+  // No mishap comes without a warning, and no warning is a false alarm.
+  claim if result { @mishaps == (old self).warning() }
+
+  // The game never goes on with a boat that hangs in the air, or two that can reach each other.
+  claim if result and not @is_lost() {
+    every berth: Berth { @tableau.length(berth) >= @drop() }
+  }
+
+  claim if result and not @is_lost() {
+    every gap: Gap {
+      @tableau.length(gap) + @tableau.length(gap + 1) <= 2 * @drop() + swinging_room
+    }
+  }
+
+  if @is_over() { return false }
+  @tableau.draw()
+  @moves_left = @tides.moves_an_hour
+  @mishaps = hazards.find(@tableau.lengths(), @drop())
+  true
+}
+
+pub fn Game.play(edit self, step: Step) -> Bool {
+  match step {
+    :shift(move) => @shift(move)
+    :draw => @draw()
+  }
+}
