@@ -8,6 +8,8 @@ pub const stock_size = 24
 // The piles that are face up. The coil is the spare rope on the quay, where drawn cards land.
 pub type Pile = rope(Berth) | coil
 
+pub const piles: List<Pile> = List.filled_by(fleet_size, berth => Pile.rope(berth)) + [Pile.coil]
+
 // The cards of a pile from the position `start` to its end.
 pub data Grip { pile: Pile, start: Size }
 pub data Move { grip: Grip, to: Pile }
@@ -74,6 +76,35 @@ pub fn Tableau.allows(self, move: Move) -> Bool {
   if move.to == move.grip.pile or not @can_lift(move.grip) { return false }
   end = @cards(move.to).last() else return true
   end.matches(@cards(move.grip.pile)[move.grip.start])
+}
+
+// Lists the grips that can be lifted from a pile, from its last card upward.
+pub fn Tableau.grips(self, pile: Pile) -> List<Grip> {
+  var grips = List<Grip>()
+  for start in reverse 0..@cards(pile).size {
+    if not @can_lift(Grip { pile, start }) { break }
+    grips.push(Grip { pile, start })
+  }
+
+  grips
+}
+
+pub fn Tableau.destinations(self, grip: Grip) -> List<Pile> {
+  piles.filter(to => @allows(Move { grip, to }))
+}
+
+pub fn Tableau.moves(self) -> List<Move> {
+  grips = piles.flat_map(pile => @grips(pile))
+  grips.flat_map(grip => @destinations(grip).map(to => Move { grip, to }))
+}
+
+// The ropes' lengths as they would be after a move that's allowed.
+pub fn Tableau.lengths_after(self, move: Move) -> List<Int> {
+  moved = @cards(move.grip.pile)[move.grip.start..].sum(card => card.value())
+  var lengths = @lengths()
+  if move.grip.pile is :rope(berth) { lengths[berth] -= moved }
+  if move.to is :rope(berth) { lengths[berth] += moved }
+  lengths
 }
 
 // Returns false, and changes nothing, if the move isn't allowed.

@@ -65,3 +65,25 @@ test "a drawn card lands on the coil" {
   tableau.draw()
   expect names(tableau, :coil).ends_with("anchor 1, shell 4, shell 4") and tableau.stock.size == 23
 }
+
+test "the listed moves are all that are allowed, and give the lengths foretold" (choices: [u8; 8]) {
+  var tableau = sample()
+  for choice in choices {
+    moves = tableau.moves()
+    for pile in piles {
+      for start in 0..=tableau.cards(pile).size {
+        for to in piles {
+          expect moves.has(move(pile, start, to)) == tableau.allows(move(pile, start, to))
+        }
+      }
+    }
+
+    if not moves.is_empty() {
+      chosen = moves[Int(choice) % moves.size]
+      foretold = tableau.lengths_after(chosen)
+      expect tableau.shift(chosen) and tableau.lengths() == foretold
+    }
+
+    tableau.draw()
+  }
+}

@@ -1,0 +1,97 @@
+// The harbor pilot, who gives hints and tries out each deal. The pilot goes by the cards that are
+// face up and the tide table, and never looks at the stock.
+import ./fleet { fleet_size }
+import ./game { Game, Step }
+import ./hazards { shared_slack, swinging_room }
+import ./tableau { Move, Tableau }
+import ./tides { last_hour }
+
+// How many of the most promising plans are followed up after each move. The pilot only takes a long
+// look when a quick one finds nothing safe.
+const quick_look = 16
+const long_look = 200
+
+// What a fathom of trouble costs in each of the next three hours, where a move costs 1.
+const unsafe_cost = 10_000
+const trouble_costs = [unsafe_cost, 4, 2]
+
+type Plan { moves: List<Move>, outcome: Tableau, cost: Int }
+
+// Returns the moves that the pilot would make before the next draw, or none if the pilot sees no
+// way to clear the warning. The search isn't exhaustive, so there may still be one.
+pub fn plan(game: Game) -> List<Move>? {
+  if game.is_over() { return none }
+  for width in [quick_look, long_look] {
+    found = search(game, width)
+    if found.cost < unsafe_cost { return found.moves }
+  }
+
+  none
+}
+
+pub fn advice(game: Game) -> Step? {
+  moves = try plan(game)
+  if moves.first() is some(move) { Step.shift(move) } else { Step.draw }
+}
+
+// Returns the steps that win if every piece of advice is taken, or none if that doesn't win.
+pub fn passage(take game: Game) -> List<Step>? {
+  var steps = List<Step>()
+  while advice(game) is some(step) {
+    if not game.play(step) { panic("the pilot advised a step that isn't allowed") }
+    steps.push(step)
+  }
+
+  if game.is_won() { steps } else { none }
+}
+
+fn search(game: Game, width: Size) -> Plan {
+  var best = Plan { moves: [], outcome: game.tableau, cost: worry(game, game.tableau.lengths()) }
+  var plans: List<Plan> = [best]
+  for move_count in 1..=Int(game.moves_left) {
+    // A longer plan would cost more for its moves alone.
+    if best.cost <= move_count { break }
+    plans = extended(game, plans, width)
+    if plans.first() is some(leader) and leader.cost < best.cost { best = leader }
+  }
+
+  best
+}
+
+// Tries one more move after each plan, and returns the `width` cheapest results in order.
+fn extended(game: Game, plans: [Plan], width: Size) -> List<Plan> {
+  var options = List<(Int, Size, Move)>()
+  for at, earlier in plans {
+    for move in earlier.outcome.moves() {
+      after = earlier.outcome.lengths_after(move)
+      options.push((worry(game, after) + earlier.moves.size + 1, at, move))
+    }
+  }
+
+  options.sort_by(option => option.0)
+  options[..min(width, options.size)].map(((cost, at, move)) => {
+    var outcome = copy plans[at].outcome
+    _ = outcome.shift(move)
+    Plan { moves: plans[at].moves + [move], outcome, cost }
+  })
+}
+
+fn worry(game: Game, lengths: [Int]) -> Int {
+  var total = 0
+  for ahead, cost in trouble_costs {
+    hour = min(game.hour() + 1 + ahead, last_hour)
+    total += cost * trouble(lengths, game.tides.drop(hour))
+  }
+
+  total
+}
+
+// The fathoms that ropes are short by, and that neighbors' swings overlap by.
+fn trouble(lengths: [Int], drop: Int) -> Int {
+  var fathoms = lengths.sum(length => max(drop - length, 0))
+  for gap in 0..fleet_size - 1 {
+    fathoms += max(shared_slack(lengths, drop, gap) - swinging_room, 0)
+  }
+
+  fathoms
+}
