@@ -1,0 +1,45 @@
+// A deal and the steps taken in it. That's all that the page keeps of a game. The position is found
+// by playing the steps again, so nothing can reach one that the rules don't allow.
+import ./game { Game, Step }
+import ./hazards
+import ./pilot
+import ./tides { Tides }
+
+// There's room for a date, such as 20270108.
+const deal_count = 100_000_000
+
+pub type DealNumber = Int where 1 <= it < deal_count, "Use a number from 1 to 99999999."
+
+pub data Deal { tides: Tides, number: DealNumber, seed: Int }
+
+// Shuffles until the fleet starts out safe and the pilot can win. That's over a third of shuffles
+// on the hardest tides.
+pub fn deal(tides: Tides, number: DealNumber) -> Deal {
+  var seed: Int = number
+  while not is_fair(Game(tides, seed)) { seed += deal_count }
+  Deal { tides, number, seed }
+}
+
+fn is_fair(game: Game) -> Bool {
+  hazards.find(game.tableau.lengths(), game.drop()).is_empty() and pilot.passage(game) is not none
+}
+
+pub data Voyage { deal: Deal, steps: List<Step> = [] }
+
+pub fn Voyage.game(self) -> Game {
+  var game = Game(@deal.tides, @deal.seed)
+  for step in @steps { _ = game.play(step) }
+  game
+}
+
+// Returns false, and changes nothing, if the step isn't allowed.
+pub fn Voyage.play(edit self, step: Step) -> Bool {
+  var game = @game()
+  if not game.play(step) { return false }
+  @steps.push(step)
+  true
+}
+
+pub fn Voyage.undo(edit self) { _ = @steps.pop() }
+
+pub fn Voyage.move_count(self) -> Int { @steps.count(step => step != :draw) }
