@@ -1,0 +1,34 @@
+// How a card looks. On a rope it's as long as its value, with a pip for each fathom.
+import icons { Icon }
+import ./cards { Card, Suit }
+import ./layout { Area }
+
+table suit_icon(suit: Suit) -> icons.Drawing {
+  :anchor => icons.anchor
+  :shell  => icons.shell
+  :star   => icons.star
+  :fish   => icons.fish_symbol
+}
+
+pub view CardFace(card: Card, area: Area, is_on_rope: Bool, is_loose: Bool) {
+  <div
+    class="face suit-{card.suit().name}"
+    class.on-rope={is_on_rope}
+    class.on-coil={not is_on_rope}
+    class.loose={is_loose}
+    class.sliver={area.width < 14.0}
+    data-card={card.name()}
+    style.left="{area.x}px"
+    style.top="{area.y}px"
+    style.width="{area.width}px"
+    style.height="{area.height}px"
+  >
+    <b>"{card.value()}"</b>
+    <span class="strand"></span>
+    <span class="pips">
+      for _ in 0..if is_on_rope { card.value() } else { 1 } {
+        <Icon class="pip" name={suit_icon(card.suit())}/>
+      }
+    </span>
+  </div>
+}

@@ -1,0 +1,35 @@
+// The picture of the harbor, in layers that share one layout.
+import page
+import ./card_face { CardFace }
+import ./layout { Layout }
+import ./quay { Gauge, Quay, Water }
+import ./session
+
+pub view Harbor() {
+  var size = (940.0, 800.0)
+  live scene = Layout(@size.0, @size.1, session.game.tableau.lengths())
+
+  task measure {
+    await page.watch_rect("#harbor", found => {
+      if found is some(rect) { @size = (rect.width, rect.height) }
+    })
+  }
+
+  <section id="harbor" aria-label="The harbor" style.--fathom="{@scene.fathom()}px">
+    <svg class="layer" aria-hidden="true">
+      <Quay layout={@scene}/>
+      <Water layout={@scene} drop={session.game.drop()}/>
+      <Gauge layout={@scene}/>
+    </svg>
+    <div class="layer" aria-hidden="true">
+      for placed in @scene.place(session.game.tableau) key placed.card.id {
+        <CardFace
+          card={placed.card}
+          area={placed.area}
+          is_on_rope={placed.grip.pile != :coil}
+          is_loose={session.game.tableau.can_lift(placed.grip)}
+        />
+      }
+    </div>
+  </section>
+}

@@ -1,0 +1,22 @@
+import test_tabs { css, open_tab, wait }
+
+with test_tabs
+
+fn is_near(a: F64, b: F64) -> Bool { (a - b).abs() < 1.0 }
+
+test "a rope is drawn to the tide's scale, so Curlew's seven fathoms just reach the water" {
+  tab = open_tab("/")
+  wait(2s)
+  six = tab.bounding_box(css(`.on-rope[data-card="star 6"]`))
+  one = tab.bounding_box(css(`.on-rope[data-card="shell 1"]`))
+  expect is_near(six.height, 6.0 * one.height)
+  expect is_near(one.x, six.x) and is_near(one.y, six.y + six.height)
+  expect is_near(one.y + one.height, tab.bounding_box(css("#water")).y)
+}
+
+test "half of the pack is dealt face up" {
+  tab = open_tab("/")
+  expect tab.count(css(".on-rope")) == 17 and tab.count(css(".on-coil")) == 7
+  expect tab.texts(css(".on-coil.loose.suit-shell")) == ["4"]
+  expect tab.count(css(`.on-rope[data-card="star 6"] .pip`)) == 6
+}

@@ -1,0 +1,107 @@
+// Where things are in the picture of the harbor, in pixels from its top left corner. The ropes and
+// the tide are drawn to one scale, so a rope reaches the water on screen just when it does by the
+// rules.
+import ./cards { Card }
+import ./fleet { Berth, fleet_size }
+import ./tableau { Grip, Pile, Tableau, piles }
+
+// The picture has room for ropes this long, and its scale shrinks for a longer one.
+const usual_depth = 18
+
+// So many of the coil's buried cards are always wide enough to read.
+const readable_count = 6
+
+pub data Area { x: F64, y: F64, width: F64, height: F64 }
+
+pub data Layout { width: F64, height: F64, depth: Int }
+
+pub fn Layout.new(width: F64, height: F64, lengths: [Int]) -> Layout {
+  Layout { width, height, depth: max(usual_depth, lengths.max() else 0) }
+}
+
+pub fn Layout.is_compact(self) -> Bool { @width < 640.0 }
+
+fn Layout.pick(self, compact: F64, roomy: F64) -> F64 {
+  if @is_compact() { compact } else { roomy }
+}
+
+pub fn Layout.gauge_width(self) -> F64 { @pick(20.0, 40.0) }
+
+pub fn Layout.berth_width(self) -> F64 { (@width - @gauge_width()) / F64(fleet_size) }
+
+pub fn Layout.berth_x(self, berth: Berth) -> F64 {
+  @gauge_width() + (F64(berth) + 0.5) * @berth_width()
+}
+
+// The quay's deck runs from `deck_y` down to `quay_y`, where the wall and the ropes begin.
+pub fn Layout.deck_y(self) -> F64 { (@height * 0.25 - 84.0).clamp(40.0, @pick(70.0, 160.0)) }
+
+pub fn Layout.quay_y(self) -> F64 { @deck_y() + @pick(98.0, 128.0) }
+
+pub fn Layout.fathom(self) -> F64 {
+  room_for_boats = @pick(84.0, 104.0)
+  (@height - @quay_y() - room_for_boats) / F64(@depth)
+}
+
+pub fn Layout.depth_y(self, fathoms: Int) -> F64 { @quay_y() + F64(fathoms) * @fathom() }
+
+pub fn Layout.stock(self) -> Area {
+  width = @pick(48.0, 66.0)
+  Area {
+    x: @berth_x(0) - width / 2.0,
+    y: @deck_y() + @pick(9.0, 11.0),
+    width,
+    height: @pick(64.0, 88.0),
+  }
+}
+
+// The stretch of a rope between two depths.
+pub fn Layout.rope(self, berth: Berth, from: Int, to: Int) -> Area {
+  width = min(84.0, @berth_width() - 10.0)
+  Area {
+    x: @berth_x(berth) - width / 2.0,
+    y: @depth_y(from),
+    width,
+    height: F64(to - from) * @fathom(),
+  }
+}
+
+// The coil's top card lies beside the stock, and the rest are spread out to its right.
+fn Layout.coil_card(self, cards_above: Int, coil_size: Int) -> Area {
+  stock = @stock()
+  top = Area { ..stock, x: stock.x + stock.width + @pick(14.0, 28.0) }
+  if cards_above == 0 { return top }
+  left = top.x + top.width + 3.0
+  edge = @pick(20.0, 24.0)
+  if cards_above <= readable_count {
+    return Area { ..top, x: left + F64(cards_above - 1) * edge, width: edge }
+  }
+
+  rest_left = left + F64(readable_count) * edge
+  width = min(edge, (@width - 8.0 - rest_left) / F64(coil_size - 1 - readable_count))
+  Area { ..top, x: rest_left + F64(cards_above - 1 - readable_count) * width, width }
+}
+
+// The place of the first card in a grip.
+pub fn Layout.card(self, tableau: Tableau, grip: Grip) -> Area {
+  pile = tableau.cards(grip.pile)
+  :rope(berth) = grip.pile else return @coil_card(pile.size - 1 - grip.start, pile.size)
+  above = pile[..grip.start].sum(card => card.value())
+  @rope(berth, above, above + pile[grip.start].value())
+}
+
+pub data Placed { card: Card, grip: Grip, area: Area }
+
+// Places every card that's face up. They're listed in the pack's order, so that each keeps its
+// element when it changes piles, and can glide there. No two overlap, so any order will do.
+pub fn Layout.place(self, tableau: Tableau) -> List<Placed> {
+  var placed = List<Placed>()
+  for pile in piles {
+    for start, card in tableau.cards(pile) {
+      grip = Grip { pile, start }
+      placed.push(Placed { card, grip, area: @card(tableau, grip) })
+    }
+  }
+
+  placed.sorted_by(it => it.card.id)
+}
