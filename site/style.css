@@ -17,6 +17,11 @@
   --swell: 900ms ease-in-out;
 }
 
+h2 {
+  font-family: var(--font-heading);
+  letter-spacing: 0;
+}
+
 body {
   background: var(--night);
 }

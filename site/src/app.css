@@ -24,3 +24,12 @@ h1 i {
   color: var(--brass);
   font-weight: 400;
 }
+
+aside {
+  display: flex;
+  flex-direction: column;
+  grid-area: office;
+  gap: 14px;
+  padding: 4px 20px 20px;
+  overflow-y: auto;
+}

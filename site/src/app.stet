@@ -1,8 +1,13 @@
 import ./harbor { Harbor }
+import ./session
+import ./warning { Warning }
 
 view Page() {
   <main class="dark">
     <header><h1>"Slack Water " <i>"Patience"</i></h1></header>
     <Harbor/>
+    <aside>
+      <Warning game={session.game}/>
+    </aside>
   </main>
 }

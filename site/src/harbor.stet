@@ -1,6 +1,9 @@
 // The picture of the harbor, in layers that share one layout.
 import page
+import ./boats { Boat }
 import ./card_face { CardFace }
+import ./fleet { fleet_size }
+import ./forecast { Forecast }
 import ./layout { Layout }
 import ./quay { Gauge, Quay, Water }
 import ./session
@@ -20,6 +23,12 @@ pub view Harbor() {
       <Quay layout={@scene}/>
       <Water layout={@scene} drop={session.game.drop()}/>
       <Gauge layout={@scene}/>
+      if not session.game.is_over() { <Forecast game={session.game} layout={@scene}/> }
+      <g>
+        for berth in 0..fleet_size {
+          <Boat game={session.game} layout={@scene} berth={berth}/>
+        }
+      </g>
     </svg>
     <div class="layer" aria-hidden="true">
       for placed in @scene.place(session.game.tableau) key placed.card.id {

@@ -57,7 +57,7 @@ pub fn Layout.stock(self) -> Area {
 
 // The stretch of a rope between two depths.
 pub fn Layout.rope(self, berth: Berth, from: Int, to: Int) -> Area {
-  width = min(84.0, @berth_width() - 10.0)
+  width = min(72.0, @berth_width() - 10.0)
   Area {
     x: @berth_x(berth) - width / 2.0,
     y: @depth_y(from),

@@ -1,0 +1,81 @@
+// The boats, each at the end of its rope.
+import ./fleet { Berth, boat_name }
+import ./game { Game }
+import ./layout { Layout }
+
+// Each boat is drawn about the point where its rope ends, and is this wide at full size.
+const beam = 116.0
+
+table hull(berth: Berth) -> Str {
+  0 or 3 => "M-58 20Q0 30 58 18Q54 38 40 46H-44Q-56 38 -58 20z"
+  1 or 4 => "M-58 26H20L58 16L44 46H-52z"
+  else   => "M-58 15L-24 25H58L53 46H-40Q-54 34 -58 15z"
+}
+
+table cabin(berth: Berth) -> Str {
+  0    => "M-44 26V13H-18L-11 27z"
+  1    => "M-46 27V6H-49V3H-13L-16 6L-12 27z"
+  2    => "M14 26V7H11V4H44V7H41V26z"
+  3    => "M10 27Q26 4 46 23z"
+  4    => "M-52 27V14H-38V6H-16L-10 27z"
+  else => "M10 26L15 8H36V15H52V26z"
+}
+
+table portholes(berth: Berth) -> Str {
+  0    => "M-36 19h0M-25 19h0"
+  1    => "M-38 13h2M-26 13h2"
+  2    => "M22 14h0M33 14h0"
+  3    => "M27 20h0"
+  4    => "M-31 13h0M-22 13h0M-45 20h0"
+  else => "M21 15h7M44 20h0"
+}
+
+table mast_x(berth: Berth) -> F64 {
+  0 or 1 or 4 => 48.0
+  else        => -50.0
+}
+
+pub view Boat(game: Game, layout: Layout, berth: Berth) {
+  live length = game.tableau.length(berth)
+  live scale = min(1.0, layout.berth_width() * 0.92 / beam)
+  live x = layout.berth_x(berth)
+
+  // A boat stays afloat while its rope is being worked on, however short that is.
+  live y = layout.depth_y(max(@length, game.drop()))
+
+  if @length < game.drop() {
+    <path class="last-strand" d="M{@x} {layout.depth_y(@length)}V{@y}"/>
+  }
+  <g
+    class="boat berth-{berth}"
+    class.warned={game.warning().any(hazard => hazard.involves(berth))}
+    class.compact={layout.is_compact()}
+    style.translate="{@x}px {@y}px"
+  >
+    <g transform="scale({@scale})">
+      <g class="craft">
+        <path class="mast" d="M{mast_x(berth)} 24V-14"/>
+        <path class="pennant" d="M{mast_x(berth)} -14l{mast_x(berth) / 4.0} 4L{mast_x(berth)} -6z"/>
+        <path class="cabin" d={cabin(berth)}/>
+        <path class="portholes" d={portholes(berth)}/>
+        <path class="painter" d="M0 -3V28"/>
+        <path class="hull" d={hull(berth)}/>
+        <path class="strake" d="M-48 35H46"/>
+      </g>
+      <path class="wake" d="M-56 46q7 -3 14 0t14 0t14 0t14 0t14 0t14 0t14 0t14 0"/>
+    </g>
+    <Nameplate berth={berth} length={@length} top={52.0 * @scale} is_compact={layout.is_compact()}/>
+  </g>
+}
+
+view Nameplate(berth: Berth, length: Int, top: F64, is_compact: Bool) {
+  <g class="nameplate" transform="translate(0 {top})">
+    if is_compact {
+      <rect x="-24" width="48" height="35" rx="8"/>
+      <text y="13">"{boat_name(berth)} " <tspan x="0" y="30">"{length}"</tspan></text>
+    } else {
+      <rect x="-48" y="2" width="96" height="26" rx="13"/>
+      <text y="21">"{boat_name(berth)} " <tspan dx="3">"{length}"</tspan></text>
+    }
+  </g>
+}
