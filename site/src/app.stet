@@ -1,4 +1,5 @@
 import ./harbor { Harbor }
+import ./helm { Helm }
 import ./session
 import ./warning { Warning }
 
@@ -7,6 +8,7 @@ view Page() {
     <header><h1>"Slack Water " <i>"Patience"</i></h1></header>
     <Harbor/>
     <aside>
+      <Helm/>
       <Warning game={session.game}/>
     </aside>
   </main>

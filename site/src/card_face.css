@@ -15,12 +15,24 @@
   color: var(--ink);
   font-family: var(--font-heading);
   font-variant-numeric: lining-nums;
+  animation: turn-over var(--glide);
   transition: var(--glide);
   transition-property: left, top, width, height, background-color, translate;
 }
 
 .loose {
   --stock: color-mix(in srgb, var(--ink) 4%, #fffcf2);
+}
+
+.held {
+  z-index: 2;
+  box-shadow: 0 0 0 2px var(--ink), 6px 10px 14px #0009;
+  translate: 5px 7px;
+}
+
+/* A card first appears when it's drawn, so it turns over from the stock's side. */
+@keyframes turn-over {
+  from { transform: translateX(-120%) scaleX(0); }
 }
 
 .suit-star .pip {

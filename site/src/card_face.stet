@@ -10,12 +10,13 @@ table suit_icon(suit: Suit) -> icons.Drawing {
   :fish   => icons.fish_symbol
 }
 
-pub view CardFace(card: Card, area: Area, is_on_rope: Bool, is_loose: Bool) {
+pub view CardFace(card: Card, area: Area, is_on_rope: Bool, is_loose: Bool, is_held: Bool) {
   <div
     class="face suit-{card.suit().name}"
     class.on-rope={is_on_rope}
     class.on-coil={not is_on_rope}
     class.loose={is_loose}
+    class.held={is_held}
     class.sliver={area.width < 14.0}
     data-card={card.name()}
     style.left="{area.x}px"

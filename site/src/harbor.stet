@@ -4,6 +4,7 @@ import ./boats { Boat }
 import ./card_face { CardFace }
 import ./fleet { fleet_size }
 import ./forecast { Forecast }
+import ./handles { Handles }
 import ./layout { Layout }
 import ./quay { Gauge, Quay, Water }
 import ./session
@@ -37,8 +38,10 @@ pub view Harbor() {
           area={placed.area}
           is_on_rope={placed.grip.pile != :coil}
           is_loose={session.game.tableau.can_lift(placed.grip)}
+          is_held={session.held is some(grip) and grip.covers(placed.grip)}
         />
       }
     </div>
+    <Handles layout={@scene}/>
   </section>
 }

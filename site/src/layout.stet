@@ -90,6 +90,24 @@ pub fn Layout.card(self, tableau: Tableau, grip: Grip) -> Area {
   @rope(berth, above, above + pile[grip.start].value())
 }
 
+// The place of a pile's last card, or of the first that an empty pile will have.
+pub fn Layout.end(self, tableau: Tableau, pile: Pile) -> Area {
+  size = tableau.cards(pile).size
+  if size > 0 { return @card(tableau, Grip { pile, start: size - 1 }) }
+  if pile is :rope(berth) { @rope(berth, 0, 2) } else { @coil_card(0, 1) }
+}
+
+// The part of the picture in which cards can be put on a pile.
+pub fn Layout.zone(self, pile: Pile) -> Area {
+  if pile is :rope(berth) {
+    x = @berth_x(berth) - @berth_width() / 2.0
+    return Area { x, y: @quay_y(), width: @berth_width(), height: @height - @quay_y() }
+  }
+
+  x = @stock().x + @stock().width
+  Area { x, y: 0.0, width: @width - x, height: @quay_y() }
+}
+
 pub data Placed { card: Card, grip: Grip, area: Area }
 
 // Places every card that's face up. They're listed in the pack's order, so that each keeps its

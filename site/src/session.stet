@@ -1,7 +1,50 @@
-// The game that's being played.
+// The game that's being played, and what the player is doing in it.
+import ./game { Step }
+import ./tableau { Grip, Move, Pile }
 import ./voyage { Voyage }
+import ./words
 
 const first_voyage = Voyage { deal: voyage.deal(:neap, 1) }
 
-pub live current = first_voyage
+pub var current = first_voyage
 pub live game = @current.game()
+
+// Held cards stay in their pile until they're put down, so letting go has nothing to undo.
+pub var held: Grip? = none
+
+// An answer to what the player has just tried.
+var remark: Text? = none
+
+pub live prompt = @remark else words.prompt(@game, @held)
+
+pub fn let_go() {
+  @held = none
+  @remark = none
+}
+
+pub fn lift(grip: Grip) {
+  @remark = words.lift_refusal(@game, grip)
+  @held = if @remark is none { grip } else { none }
+}
+
+pub fn toggle(grip: Grip) {
+  if @held == grip { let_go() } else { lift(grip) }
+}
+
+pub fn put_on(to: Pile) {
+  grip = @held else return
+  move = Move { grip, to }
+  if not play(:shift(move)) and to != grip.pile { @remark = words.mismatch(@game.tableau, move) }
+}
+
+pub fn draw() { _ = play(:draw) }
+
+pub fn undo() {
+  let_go()
+  @current.undo()
+}
+
+fn play(step: Step) -> Bool {
+  let_go()
+  @current.play(step)
+}

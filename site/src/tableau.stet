@@ -14,6 +14,8 @@ pub const piles: List<Pile> = List.filled_by(fleet_size, berth => Pile.rope(bert
 pub data Grip { pile: Pile, start: Size }
 pub data Move { grip: Grip, to: Pile }
 
+pub fn Grip.covers(self, other: Grip) -> Bool { @pile == other.pile and @start <= other.start }
+
 // No length is stored, so a rope's length can't disagree with its cards.
 pub type Tableau {
   pub readonly ropes: List<List<Card>>,
@@ -54,6 +56,12 @@ pub fn Tableau.cards(self, pile: Pile) -> [Card] {
     :rope(berth) => @ropes[berth]
     :coil => @coil
   }
+}
+
+// This is empty if the grip is past the end of its pile.
+pub fn Tableau.gripped(self, grip: Grip) -> [Card] {
+  pile = @cards(grip.pile)
+  pile[min(grip.start, pile.size)..]
 }
 
 pub fn Tableau.length(self, berth: Berth) -> Int {
@@ -100,7 +108,7 @@ pub fn Tableau.moves(self) -> List<Move> {
 
 // The ropes' lengths as they would be after a move that's allowed.
 pub fn Tableau.lengths_after(self, move: Move) -> List<Int> {
-  moved = @cards(move.grip.pile)[move.grip.start..].sum(card => card.value())
+  moved = @gripped(move.grip).sum(card => card.value())
   var lengths = @lengths()
   if move.grip.pile is :rope(berth) { lengths[berth] -= moved }
   if move.to is :rope(berth) { lengths[berth] += moved }
@@ -123,7 +131,7 @@ pub fn Tableau.shift(edit self, move: Move) -> Bool {
   }
 
   if not @allows(move) { return false }
-  run: List<Card> = @cards(move.grip.pile)[move.grip.start..]
+  run: List<Card> = @gripped(move.grip)
   match move.grip.pile {
     :rope(berth) => @ropes[berth].truncate(move.grip.start)
     :coil => @coil.truncate(move.grip.start)

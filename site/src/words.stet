@@ -2,6 +2,7 @@
 import ./fleet { boat_name }
 import ./game { Game }
 import ./hazards { Hazard, shared_slack, swinging_room }
+import ./tableau { Grip, Move, Pile, Tableau }
 
 pub fn fathoms(count: Int) -> Text { count.with_noun("fathom", "fathoms") }
 
@@ -32,4 +33,45 @@ pub fn next_tide(game: Game) -> Text {
   }
 
   "Next draw, the water {change} {fathoms(next)} below the quay."
+}
+
+pub fn pile_name(pile: Pile) -> Str {
+  if pile is :rope(berth) { boat_name(berth) } else { "the coil" }
+}
+
+pub fn run_name(tableau: Tableau, grip: Grip) -> Text {
+  tableau.gripped(grip).map(card => card.name()).join(" + ")
+}
+
+// Says what the player can do now.
+pub fn prompt(game: Game, held: Grip?) -> Text {
+  if held is some(grip) and game.tableau.gripped(grip).first() is some(card) {
+    wanted = "another {card.suit().name} or another {card.value()}"
+    if game.tableau.destinations(grip).is_empty() {
+      return "The {card.name()} needs {wanted}, and no other end has one."
+    }
+
+    return "The {card.name()} needs {wanted}. Choose a lit end."
+  }
+
+  match (game.can_move(), game.warning().is_empty()) {
+    (true, true) => "Get ready for the hours ahead, or draw to move the tide."
+    (true, false) => "Pick up a bright card, and put it on an end of the same suit or number."
+    (false, true) => "That's all for this hour. Draw to move the tide."
+    (false, false) => "This hour's moves are used up. Undo, and try another way."
+  }
+}
+
+// Says why these cards can't be lifted, or returns none if they can.
+pub fn lift_refusal(game: Game, grip: Grip) -> Text? {
+  if not game.can_move() { return "There are no moves left this hour." }
+  if game.tableau.can_lift(grip) { return none }
+  if grip.pile == :coil { return "Only the coil's top card is free." }
+  "That isn't a run. Each card has to match the next, right to the rope's end."
+}
+
+pub fn mismatch(tableau: Tableau, move: Move) -> Text? {
+  card = try tableau.gripped(move.grip).first()
+  end = try tableau.cards(move.to).last()
+  "The {card.name()} doesn't match the {end.name()} on {pile_name(move.to)}."
 }

@@ -1,0 +1,109 @@
+// The buttons that lie over the cards. They're a layer of their own so that they can be in the
+// order of the piles, for the keyboard and for screen readers.
+import icons { Icon }
+import ./cards { Card }
+import ./layout { Area, Layout }
+import ./session
+import ./tableau { Grip, Move, Pile, piles }
+import ./words
+
+pub view Handles(layout: Layout) {
+  <Stock area={layout.stock()}/>
+  for at, pile in piles key at {
+    <div role="group" aria-label={pile_label(pile)}>
+      for start, card in session.game.tableau.cards(pile) {
+        <Handle layout={layout} grip={Grip { pile, start }} card={card}/>
+      }
+      if session.held is some(grip) and session.game.tableau.allows(Move { grip, to: pile }) {
+        <Destination layout={layout} move={Move { grip, to: pile }}/>
+      }
+    </div>
+  }
+}
+
+fn pile_label(pile: Pile) -> Text {
+  :rope(berth) = pile else return "The coil"
+  "{words.pile_name(pile)}, {words.fathoms(session.game.tableau.length(berth))}"
+}
+
+view Spot(area: Area, children: view(), ...button) {
+  <button
+    type="button"
+    class="plain"
+    style.left="{area.x}px"
+    style.top="{area.y}px"
+    style.width="{area.width}px"
+    style.height="{area.height}px"
+    ...
+  >
+    children()
+  </button>
+}
+
+view Stock(area: Area) {
+  live cards_left = session.game.tableau.stock.size
+
+  <Spot
+    area={area}
+    class="stock"
+    class.spent={@cards_left == 0}
+    aria-label="Draw from the stock of {@cards_left}"
+    disabled={session.game.is_over()}
+    on.click={session.draw()}
+  >
+    <Icon name={icons.sailboat}/>
+    "{@cards_left}"
+  </Spot>
+}
+
+view Handle(layout: Layout, grip: Grip, card: Card) {
+  live is_loose = session.game.tableau.can_lift(grip)
+  live name = if @is_loose {
+    words.run_name(session.game.tableau, grip)
+  } else {
+    "{card.name()}, buried"
+  }
+
+  <Spot
+    area={layout.card(session.game.tableau, grip)}
+    id="card-{card.id}"
+    class.loose={@is_loose}
+    aria-label="{@name} on {words.pile_name(grip.pile)}"
+    aria-pressed={session.held == grip}
+    tabindex={if @is_loose { 0 } else { -1 }}
+    disabled={session.game.is_over()}
+    on.click={session.toggle(grip)}
+  ></Spot>
+}
+
+// The whole berth takes the click, though only the rope's end is lit.
+view Destination(layout: Layout, move: Move) {
+  live zone = layout.zone(move.to)
+  live end = layout.end(session.game.tableau, move.to)
+
+  // This button is about to go, so the focus follows the card.
+  fn put_down() {
+    card = copy session.game.tableau.gripped(move.grip).first() else return
+    session.put_on(move.to)
+    Window.focus("card-{card.id}")
+  }
+
+  <Spot
+    area={@zone}
+    class="destination"
+    aria-label="Put on {words.pile_name(move.to)}"
+    on.click={put_down()}
+  >
+    <span
+      class="glow"
+      style.left="{@end.x - @zone.x}px"
+      style.top="{@end.y - @zone.y}px"
+      style.width="{@end.width}px"
+      style.height="{@end.height}px"
+    >
+      if move.to is :rope(berth) {
+        <b>"makes {session.game.tableau.lengths_after(move)[berth]}"</b>
+      }
+    </span>
+  </Spot>
+}

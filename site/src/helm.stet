@@ -1,0 +1,30 @@
+// The hour's moves, a line on what to do next, and the buttons that drive the game.
+import icons { Icon }
+import ./session
+
+pub view Helm() {
+  live is_safe = session.game.warning().is_empty()
+
+  <section aria-label="Controls">
+    <p id="moves-left">
+      <strong>"{Int(session.game.moves_left).with_noun("move", "moves")} left this hour"</strong>
+      for move in 0..session.game.tides.moves_an_hour {
+        <span class="token" class.used={move >= session.game.moves_left}></span>
+      }
+    </p>
+    <p id="prompt" role="status">{session.prompt}</p>
+    <div class="buttons">
+      <button
+        class="draw"
+        class.primary={@is_safe}
+        class.risky={not @is_safe}
+        on.click={session.draw()}
+      >
+        if @is_safe { "Draw" } else { "Draw anyway" }
+      </button>
+      <button disabled={session.current.steps.is_empty()} on.click={session.undo()}>
+        <Icon name={icons.undo_2}/>"Undo"
+      </button>
+    </div>
+  </section>
+}

@@ -1,0 +1,25 @@
+// Page tests start from the first deal of the neap tides, whose piles are these.
+//
+//     Avocet   shell 3, fish 2, star 2, star 1, shell 3
+//     Bittern  anchor 2, star 5, fish 3, star 2
+//     Curlew   star 6, shell 1
+//     Dunlin   anchor 6, fish 4
+//     Eider    fish 6, fish 6
+//     Fulmar   shell 6, shell 5
+//     coil     star 4, anchor 3, shell 1, star 6, anchor 3, anchor 1, shell 4
+//
+// The first cards to be drawn are a shell 4, an anchor 5 and a fish 5.
+import test_tabs { BrowserTab, css }
+
+pub const dealt_lengths = "11 12 7 10 12 11"
+
+pub fn lengths(tab: BrowserTab) -> Text { tab.texts(css(".nameplate tspan")).join(" ") }
+
+pub fn warnings(tab: BrowserTab) -> List<Text> { tab.texts(css("#warning li")) }
+
+pub fn prompt_shown(tab: BrowserTab) -> Text { tab.texts(css("#prompt")).join("") }
+
+pub fn shift(tab: BrowserTab, cards: Str, to: Str) {
+  tab.click(cards)
+  tab.click("Put on {to}")
+}
