@@ -4,7 +4,7 @@ import ./session
 import ./warning { Warning }
 
 view Page() {
-  <main class="dark">
+  <main class="dark" on.keydown.escape={session.let_go()}>
     <header><h1>"Slack Water " <i>"Patience"</i></h1></header>
     <Harbor/>
     <aside>

@@ -30,6 +30,10 @@
   translate: 5px 7px;
 }
 
+.dragged {
+  transition: none;
+}
+
 /* A card first appears when it's drawn, so it turns over from the stock's side. */
 @keyframes turn-over {
   from { transform: translateX(-120%) scaleX(0); }

@@ -1,5 +1,6 @@
 // How a card looks. On a rope it's as long as its value, with a pip for each fathom.
 import icons { Icon }
+import extra/sortable/dragging { Point }
 import ./cards { Card, Suit }
 import ./layout { Area }
 
@@ -10,17 +11,25 @@ table suit_icon(suit: Suit) -> icons.Drawing {
   :fish   => icons.fish_symbol
 }
 
-pub view CardFace(card: Card, area: Area, is_on_rope: Bool, is_loose: Bool, is_held: Bool) {
+pub view CardFace(
+  card: Card,
+  area: Area,
+  is_on_rope: Bool,
+  is_loose: Bool,
+  is_held: Bool,
+  dragged_by: Point?,
+) {
   <div
     class="face suit-{card.suit().name}"
     class.on-rope={is_on_rope}
     class.on-coil={not is_on_rope}
     class.loose={is_loose}
     class.held={is_held}
+    class.dragged={dragged_by is not none}
     class.sliver={area.width < 14.0}
     data-card={card.name()}
-    style.left="{area.x}px"
-    style.top="{area.y}px"
+    style.left="{area.x + (dragged_by?.x else 0.0)}px"
+    style.top="{area.y + (dragged_by?.y else 0.0)}px"
     style.width="{area.width}px"
     style.height="{area.height}px"
   >

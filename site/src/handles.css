@@ -13,6 +13,7 @@ button {
 
 .loose:enabled {
   cursor: grab;
+  touch-action: none;
 }
 
 .destination {

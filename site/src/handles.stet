@@ -2,6 +2,7 @@
 // order of the piles, for the keyboard and for screen readers.
 import icons { Icon }
 import ./cards { Card }
+import ./carrying
 import ./layout { Area, Layout }
 import ./session
 import ./tableau { Grip, Move, Pile, piles }
@@ -72,6 +73,7 @@ view Handle(layout: Layout, grip: Grip, card: Card) {
     aria-pressed={session.held == grip}
     tabindex={if @is_loose { 0 } else { -1 }}
     disabled={session.game.is_over()}
+    on.pointerdown={if @is_loose { carrying.begin(grip, event) }}
     on.click={session.toggle(grip)}
   ></Spot>
 }

@@ -2,6 +2,7 @@
 import page
 import ./boats { Boat }
 import ./card_face { CardFace }
+import ./carrying
 import ./fleet { fleet_size }
 import ./forecast { Forecast }
 import ./handles { Handles }
@@ -33,12 +34,14 @@ pub view Harbor() {
     </svg>
     <div class="layer" aria-hidden="true">
       for placed in @scene.place(session.game.tableau) key placed.card.id {
+        is_held = session.held is some(grip) and grip.covers(placed.grip)
         <CardFace
           card={placed.card}
           area={placed.area}
           is_on_rope={placed.grip.pile != :coil}
           is_loose={session.game.tableau.can_lift(placed.grip)}
-          is_held={session.held is some(grip) and grip.covers(placed.grip)}
+          is_held={is_held}
+          dragged_by={if is_held { carrying.offset } else { none }}
         />
       }
     </div>

@@ -13,6 +13,8 @@ const readable_count = 6
 
 pub data Area { x: F64, y: F64, width: F64, height: F64 }
 
+fn Area.has(self, x: F64, y: F64) -> Bool { @x <= x < @x + @width and @y <= y < @y + @height }
+
 pub data Layout { width: F64, height: F64, depth: Int }
 
 pub fn Layout.new(width: F64, height: F64, lengths: [Int]) -> Layout {
@@ -106,6 +108,10 @@ pub fn Layout.zone(self, pile: Pile) -> Area {
 
   x = @stock().x + @stock().width
   Area { x, y: 0.0, width: @width - x, height: @quay_y() }
+}
+
+pub fn Layout.pile_at(self, x: F64, y: F64) -> Pile? {
+  piles.first_where(pile => @zone(pile).has(x, y))
 }
 
 pub data Placed { card: Card, grip: Grip, area: Area }

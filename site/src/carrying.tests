@@ -1,0 +1,72 @@
+import test_tabs { BrowserTab, css, open_tab, wait }
+import ./helpers { dealt_lengths, lengths, prompt_shown, shift }
+
+with test_tabs
+
+// These are in the open water, below Bittern and Curlew.
+const bittern_x = 265.0
+const curlew_x = 415.0
+const water_y = 700.0
+
+fn carry(tab: BrowserTab, cards: Str, x: F64, y: F64) {
+  tab.hover(cards)
+  tab.pointer_down()
+  tab.point_at(css("#harbor"), x, y)
+}
+
+fn is_as_dealt(tab: BrowserTab) -> Bool {
+  lengths(tab) == dealt_lengths and tab.count(css(".held, .dragged")) == 0
+}
+
+test "a run follows the pointer, and joins the rope in whose berth it's dropped" {
+  tab = open_tab("/")
+  wait(1s)
+  carry(tab, "shell 6 + shell 5 on Fulmar", curlew_x, 500.0)
+  six = tab.bounding_box(css(`.dragged[data-card="shell 6"]`))
+  expect six.x < curlew_x < six.x + six.width and six.y < 500.0 < six.y + six.height
+  expect tab.count(css(".dragged")) == 2
+  tab.pointer_up()
+  expect lengths(tab) == "11 12 18 10 12 0" and tab.count(css(".held")) == 0
+  carry(tab, "fish 4 on Dunlin", 600.0, 170.0)
+  tab.pointer_up()
+  expect tab.is_visible("fish 4 on the coil")
+}
+
+test "a card dropped on an end that doesn't match goes back, and says why" {
+  tab = open_tab("/")
+  carry(tab, "shell 4 on the coil", bittern_x, water_y)
+  tab.pointer_up()
+  expect prompt_shown(tab) == "The shell 4 doesn't match the star 2 on Bittern."
+  expect is_as_dealt(tab) and tab.is_visible("4 moves left this hour")
+}
+
+test "a card dropped outside the harbor, or on its own rope, goes back" {
+  tab = open_tab("/")
+  for x in [1100.0, curlew_x] {
+    carry(tab, "shell 1 on Curlew", x, water_y)
+    tab.pointer_up()
+    expect is_as_dealt(tab)
+  }
+}
+
+test "Escape calls off a drag" {
+  tab = open_tab("/")
+  carry(tab, "shell 4 on the coil", curlew_x, water_y)
+  tab.press("escape")
+  tab.pointer_up()
+  expect is_as_dealt(tab)
+}
+
+test "a finger can drag, and an interrupted touch moves nothing" {
+  tab = open_tab("/")
+  tab.finger_down("shell 4 on the coil", 20.0, 20.0)
+  tab.finger_move(css("#harbor"), curlew_x, water_y)
+  tab.cancel_touch()
+  expect is_as_dealt(tab)
+  tab.finger_down("shell 4 on the coil", 20.0, 20.0)
+  tab.finger_move(css("#harbor"), curlew_x, water_y)
+  tab.finger_up()
+  expect lengths(tab) == "11 12 11 10 12 11"
+  shift(tab, "shell 4 on Curlew", "Dunlin")
+  expect lengths(tab) == "11 12 7 14 12 11"
+}
