@@ -1,6 +1,7 @@
 import ./harbor { Harbor }
 import ./helm { Helm }
 import ./session
+import ./tide_chart { TideChart }
 import ./warning { Warning }
 
 view Page() {
@@ -10,6 +11,7 @@ view Page() {
     <aside>
       <Helm/>
       <Warning game={session.game}/>
+      <TideChart game={session.game}/>
     </aside>
   </main>
 }

@@ -1,0 +1,47 @@
+// The day's two tides as a curve, and the drops of the coming hours as figures.
+import ./game { Game }
+import ./tides { Hour, Tides, hours_in_a_tide, last_hour }
+
+const hours_listed = 7
+
+fn hour_x(hour: Hour) -> Int { 6 + hour * 12 }
+
+// The chart goes the same way as the wall, so a longer drop is further down.
+fn water_y(day: Tides, hour: Hour) -> Int { day.drop(hour) * 8 - 26 }
+
+fn curve(day: Tides, until: Hour) -> Text {
+  List.filled_by(until + 1, hour => "{hour_x(hour)},{water_y(day, hour)}").join(" ")
+}
+
+pub view TideChart(game: Game) {
+  <section id="tide-table" aria-label="Tide table">
+    <header>
+      <h2>"Tide table"</h2>
+      <span>"Hour {game.hour()} of {last_hour}"</span>
+    </header>
+    <Curve day={game.tides} now={game.hour()}/>
+    <ol aria-label="Fathoms down to the water">
+      for ahead in 0..min(hours_listed, last_hour - game.hour() + 1) {
+        <li class.next={ahead == 1}>
+          <small>
+            if ahead == 0 { "now " } else { "+{ahead} " }
+          </small>
+          <b>"{game.tides.drop(game.hour() + ahead)}"</b>
+        </li>
+      }
+    </ol>
+    <p>"Fathoms of rope that each hour needs."</p>
+  </section>
+}
+
+view Curve(day: Tides, now: Hour) {
+  <svg viewBox="0 0 300 100" role="img" aria-label="The water falls and rises twice">
+    <polygon class="sea" points="{curve(day, last_hour)} {hour_x(last_hour)},100 {hour_x(0)},100"/>
+    <polyline class="ahead" points={curve(day, last_hour)}/>
+    <polyline class="past" points={curve(day, now)}/>
+    for turn in 0..=last_hour by hours_in_a_tide / 2 {
+      <text x={hour_x(turn)} y={water_y(day, turn) - 9}>"{day.drop(turn)}"</text>
+    }
+    <circle cx={hour_x(now)} cy={water_y(day, now)} r="5"/>
+  </svg>
+}
