@@ -42,6 +42,10 @@ button {
   translate: -50%;
 }
 
+.faint:not(:hover, :focus-visible) .glow {
+  opacity: 0.2;
+}
+
 .destination:is(:hover, :focus-visible) .glow {
   box-shadow: 0 0 0 4px #fff, 0 0 24px 8px var(--brass);
 }

@@ -93,6 +93,7 @@ view Destination(layout: Layout, move: Move) {
   <Spot
     area={@zone}
     class="destination"
+    class.faint={session.suggested is some(pile) and pile != move.to}
     aria-label="Put on {words.pile_name(move.to)}"
     on.click={put_down()}
   >

@@ -25,6 +25,7 @@ pub view Helm() {
       <button disabled={session.current.steps.is_empty()} on.click={session.undo()}>
         <Icon name={icons.undo_2}/>"Undo"
       </button>
+      <button on.click={session.ask_pilot()}><Icon name={icons.compass}/>"Hint"</button>
     </div>
   </section>
 }

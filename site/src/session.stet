@@ -1,5 +1,6 @@
 // The game that's being played, and what the player is doing in it.
 import ./game { Step }
+import ./pilot
 import ./tableau { Grip, Move, Pile }
 import ./voyage { Voyage }
 import ./words
@@ -12,6 +13,9 @@ pub live game = @current.game()
 // Held cards stay in their pile until they're put down, so letting go has nothing to undo.
 pub var held: Grip? = none
 
+// Where the pilot would put the held cards.
+pub var suggested: Pile? = none
+
 // An answer to what the player has just tried.
 var remark: Text? = none
 
@@ -19,10 +23,12 @@ pub live prompt = @remark else words.prompt(@game, @held)
 
 pub fn let_go() {
   @held = none
+  @suggested = none
   @remark = none
 }
 
 pub fn lift(grip: Grip) {
+  @suggested = none
   @remark = words.lift_refusal(@game, grip)
   @held = if @remark is none { grip } else { none }
 }
@@ -42,6 +48,17 @@ pub fn draw() { _ = play(:draw) }
 pub fn undo() {
   let_go()
   @current.undo()
+}
+
+// The pilot hands the player the cards to move, and leaves the move to them.
+pub fn ask_pilot() {
+  let_go()
+  plan = pilot.plan(@game)
+  @remark = words.advice(@game.tableau, plan)
+  if plan is some([move, ..]) {
+    @held = move.grip
+    @suggested = move.to
+  }
 }
 
 fn play(step: Step) -> Bool {

@@ -75,3 +75,10 @@ pub fn mismatch(tableau: Tableau, move: Move) -> Text? {
   end = try tableau.cards(move.to).last()
   "The {card.name()} doesn't match the {end.name()} on {pile_name(move.to)}."
 }
+
+pub fn advice(tableau: Tableau, plan: List<Move>?) -> Text {
+  moves = plan else return "The pilot sees no way to clear this warning. Undo a few steps."
+  move = moves.first() else return "The pilot would draw now."
+  rest = if moves.size > 1 { "make {moves.size - 1} more" } else { "draw" }
+  "The pilot would move {run_name(tableau, move.grip)} to {pile_name(move.to)}, then {rest}."
+}
