@@ -10,7 +10,7 @@ view Page() {
     <Harbor/>
     <aside>
       <Helm/>
-      <Warning game={session.game}/>
+      if not session.game.is_over() { <Warning game={session.game}/> }
       <TideChart game={session.game}/>
     </aside>
   </main>

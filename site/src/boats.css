@@ -10,6 +10,10 @@
 .boat:nth-of-type(2n) .craft { animation-duration: 2.7s; }
 .boat:nth-of-type(3n) .craft { animation-delay: -1.6s; }
 
+.wrecked { transition: translate var(--swell); }
+.wrecked .craft { transform: rotate(7deg); }
+.wrecked:nth-of-type(2n) .craft { transform: rotate(-7deg); }
+
 @keyframes bob {
   from { rotate: -1.8deg; }
   to { rotate: 1.8deg; }
@@ -21,12 +25,12 @@
 .portholes { stroke: #2c4a5a; stroke-width: 6; stroke-linecap: round; }
 .mast { stroke: var(--paper); stroke-width: 1.5; }
 .strake { stroke: #fff6; stroke-width: 2; stroke-linecap: round; }
-.painter { stroke: var(--hemp); stroke-width: 4; }
+.painter, .tether { stroke: var(--hemp); stroke-width: 4; }
 .wake { fill: none; stroke: #a6dcd9; stroke-width: 3; stroke-linecap: round; }
-.last-strand { stroke: var(--alarm); stroke-width: 2; stroke-dasharray: 2 4; }
+.frayed { stroke: var(--alarm); stroke-width: 2; stroke-dasharray: 2 4; }
 
 .nameplate rect { fill: #0b1e28c0; transition: fill var(--glide); }
 .nameplate text { fill: var(--paper); font: italic 16px var(--font-heading); text-anchor: middle; }
 .nameplate tspan { font: 700 16px var(--font-sans); }
 .compact .nameplate text { font-size: 12px; }
-.warned .nameplate rect { fill: #b5382a; }
+.warned .nameplate rect, .wrecked .nameplate rect { fill: #b5382a; }

@@ -35,37 +35,67 @@ table mast_x(berth: Berth) -> F64 {
   else        => -50.0
 }
 
+// How many fathoms down a boat is drawn. It stays afloat while its rope is being worked on, however
+// short that is. It drifts off if the rope snaps, and comes alongside a boat that it has hit.
+fn boat_depth(game: Game, berth: Berth) -> Int {
+  var depth = max(game.tableau.length(berth), game.drop())
+  for mishap in game.mishaps.filter(it => it.involves(berth)) {
+    depth = max(depth, match mishap {
+      :snap(_) => game.drop() + 3
+      :collision(left) => max(game.tableau.length(left), game.tableau.length(left + 1))
+    })
+  }
+
+  depth
+}
+
+// This is 1 for a boat that has swung into the one on its right, and -1 for the one on its left.
+fn lurch(game: Game, berth: Berth) -> Int {
+  game.mishaps.sum(mishap => match mishap {
+    :collision(left) if left == berth => 1
+    :collision(left) if left + 1 == berth => -1
+    else => 0
+  })
+}
+
 pub view Boat(game: Game, layout: Layout, berth: Berth) {
   live length = game.tableau.length(berth)
   live scale = min(1.0, layout.berth_width() * 0.92 / beam)
-  live x = layout.berth_x(berth)
+  live clearance = (layout.berth_width() - 0.9 * beam * @scale) / 2.0
+  live x = layout.berth_x(berth) + F64(lurch(game, berth)) * @clearance
+  live y = layout.depth_y(boat_depth(game, berth))
+  live is_adrift = game.mishaps.has(:snap(berth))
 
-  // A boat stays afloat while its rope is being worked on, however short that is.
-  live y = layout.depth_y(max(@length, game.drop()))
-
-  if @length < game.drop() {
-    <path class="last-strand" d="M{@x} {layout.depth_y(@length)}V{@y}"/>
+  if not @is_adrift {
+    <path
+      class="tether"
+      class.frayed={@length < game.drop()}
+      d="M{layout.berth_x(berth)} {layout.depth_y(@length)}L{@x} {@y}"
+    />
   }
   <g
     class="boat berth-{berth}"
     class.warned={game.warning().any(hazard => hazard.involves(berth))}
+    class.wrecked={game.mishaps.any(mishap => mishap.involves(berth))}
     class.compact={layout.is_compact()}
     style.translate="{@x}px {@y}px"
   >
-    <g transform="scale({@scale})">
-      <g class="craft">
-        <path class="mast" d="M{mast_x(berth)} 24V-14"/>
-        <path class="pennant" d="M{mast_x(berth)} -14l{mast_x(berth) / 4.0} 4L{mast_x(berth)} -6z"/>
-        <path class="cabin" d={cabin(berth)}/>
-        <path class="portholes" d={portholes(berth)}/>
-        <path class="painter" d="M0 -3V28"/>
-        <path class="hull" d={hull(berth)}/>
-        <path class="strake" d="M-48 35H46"/>
-      </g>
-      <path class="wake" d="M-56 46q7 -3 14 0t14 0t14 0t14 0t14 0t14 0t14 0t14 0"/>
-    </g>
+    <g transform="scale({@scale})"><Craft berth={berth}/></g>
     <Nameplate berth={berth} length={@length} top={52.0 * @scale} is_compact={layout.is_compact()}/>
   </g>
+}
+
+view Craft(berth: Berth) {
+  <g class="craft">
+    <path class="mast" d="M{mast_x(berth)} 24V-14"/>
+    <path class="pennant" d="M{mast_x(berth)} -14l{mast_x(berth) / 4.0} 4L{mast_x(berth)} -6z"/>
+    <path class="cabin" d={cabin(berth)}/>
+    <path class="portholes" d={portholes(berth)}/>
+    <path class="painter" d="M0 -3V28"/>
+    <path class="hull" d={hull(berth)}/>
+    <path class="strake" d="M-48 35H46"/>
+  </g>
+  <path class="wake" d="M-56 46q7 -3 14 0t14 0t14 0t14 0t14 0t14 0t14 0t14 0"/>
 }
 
 view Nameplate(berth: Berth, length: Int, top: F64, is_compact: Bool) {

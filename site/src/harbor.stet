@@ -1,12 +1,15 @@
 // The picture of the harbor, in layers that share one layout.
 import page
 import ./boats { Boat }
+import ./bunting { Bunting }
 import ./card_face { CardFace }
 import ./carrying
 import ./fleet { fleet_size }
 import ./forecast { Forecast }
+import ./game { Game }
 import ./handles { Handles }
 import ./layout { Layout }
+import ./outcome { Outcome }
 import ./quay { Gauge, Quay, Water }
 import ./session
 
@@ -21,30 +24,38 @@ pub view Harbor() {
   }
 
   <section id="harbor" aria-label="The harbor" style.--fathom="{@scene.fathom()}px">
-    <svg class="layer" aria-hidden="true">
-      <Quay layout={@scene}/>
-      <Water layout={@scene} drop={session.game.drop()}/>
-      <Gauge layout={@scene}/>
-      if not session.game.is_over() { <Forecast game={session.game} layout={@scene}/> }
-      <g>
-        for berth in 0..fleet_size {
-          <Boat game={session.game} layout={@scene} berth={berth}/>
-        }
-      </g>
-    </svg>
-    <div class="layer" aria-hidden="true">
-      for placed in @scene.place(session.game.tableau) key placed.card.id {
-        is_held = session.held is some(grip) and grip.covers(placed.grip)
-        <CardFace
-          card={placed.card}
-          area={placed.area}
-          is_on_rope={placed.grip.pile != :coil}
-          is_loose={session.game.tableau.can_lift(placed.grip)}
-          is_held={is_held}
-          dragged_by={if is_held { carrying.offset } else { none }}
-        />
-      }
-    </div>
+    <Scenery game={session.game} layout={@scene}/>
+    <Faces layout={@scene}/>
     <Handles layout={@scene}/>
+    if session.game.is_over() { <Outcome/> }
   </section>
+}
+
+view Scenery(game: Game, layout: Layout) {
+  <svg class="layer" aria-hidden="true">
+    <Quay layout={layout}/>
+    <Water layout={layout} drop={game.drop()}/>
+    <Gauge layout={layout}/>
+    if game.is_won() { <Bunting layout={layout}/> }
+    if not game.is_over() { <Forecast game={game} layout={layout}/> }
+    <g>
+      for berth in 0..fleet_size { <Boat game={game} layout={layout} berth={berth}/> }
+    </g>
+  </svg>
+}
+
+view Faces(layout: Layout) {
+  <div class="layer" aria-hidden="true">
+    for placed in layout.place(session.game.tableau) key placed.card.id {
+      is_held = session.held is some(grip) and grip.covers(placed.grip)
+      <CardFace
+        card={placed.card}
+        area={placed.area}
+        is_on_rope={placed.grip.pile != :coil}
+        is_loose={session.game.tableau.can_lift(placed.grip)}
+        is_held={is_held}
+        dragged_by={if is_held { carrying.offset } else { none }}
+      />
+    }
+  </div>
 }

@@ -4,12 +4,13 @@ import ./session
 
 pub view Helm() {
   live is_safe = session.game.warning().is_empty()
+  live moves_left: Int = if session.game.is_over() { 0 } else { session.game.moves_left }
 
   <section aria-label="Controls">
     <p id="moves-left">
-      <strong>"{Int(session.game.moves_left).with_noun("move", "moves")} left this hour"</strong>
+      <strong>"{@moves_left.with_noun("move", "moves")} left this hour"</strong>
       for move in 0..session.game.tides.moves_an_hour {
-        <span class="token" class.used={move >= session.game.moves_left}></span>
+        <span class="token" class.used={move >= @moves_left}></span>
       }
     </p>
     <p id="prompt" role="status">{session.prompt}</p>
@@ -18,6 +19,7 @@ pub view Helm() {
         class="draw"
         class.primary={@is_safe}
         class.risky={not @is_safe}
+        disabled={session.game.is_over()}
         on.click={session.draw()}
       >
         if @is_safe { "Draw" } else { "Draw anyway" }
@@ -25,7 +27,9 @@ pub view Helm() {
       <button disabled={session.current.steps.is_empty()} on.click={session.undo()}>
         <Icon name={icons.undo_2}/>"Undo"
       </button>
-      <button on.click={session.ask_pilot()}><Icon name={icons.compass}/>"Hint"</button>
+      <button disabled={session.game.is_over()} on.click={session.ask_pilot()}>
+        <Icon name={icons.compass}/>"Hint"
+      </button>
     </div>
   </section>
 }

@@ -50,6 +50,11 @@ pub fn undo() {
   @current.undo()
 }
 
+pub fn start_over() {
+  let_go()
+  @current.steps.clear()
+}
+
 // The pilot hands the player the cards to move, and leaves the move to them.
 pub fn ask_pilot() {
   let_go()

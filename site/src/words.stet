@@ -13,6 +13,13 @@ pub fn threat(hazard: Hazard) -> Text {
   }
 }
 
+pub fn mishap(hazard: Hazard) -> Text {
+  match hazard {
+    :snap(berth) => "{boat_name(berth)}'s rope snapped."
+    :collision(left) => "{boat_name(left)} and {boat_name(left + 1)} collided."
+  }
+}
+
 // Says by how much the ropes are wrong.
 pub fn margin(game: Game, hazard: Hazard) -> Text {
   lengths = game.tableau.lengths()
@@ -45,6 +52,8 @@ pub fn run_name(tableau: Tableau, grip: Grip) -> Text {
 
 // Says what the player can do now.
 pub fn prompt(game: Game, held: Grip?) -> Text {
+  if game.is_won() { return "It's slack water, and every rope has held." }
+  if game.is_lost() { return "Undo turns the tide back, as far as you like." }
   if held is some(grip) and game.tableau.gripped(grip).first() is some(card) {
     wanted = "another {card.suit().name} or another {card.value()}"
     if game.tableau.destinations(grip).is_empty() {

@@ -1,0 +1,63 @@
+import test_tabs { BrowserTab, css, open_tab }
+import ./helpers { prompt_shown }
+
+with test_tabs
+
+const boat_names: List<Text> = ["Avocet", "Bittern", "Curlew", "Dunlin", "Eider", "Fulmar"]
+const neap_day = "7 8 9 10 11 11 11 10 9 8 7 7 7 8 9 11 12 13 13 12 11 9 8 7 7"
+
+fn number(text: Str) -> Int { text.to_int() else panic("that isn't a number") }
+
+// Adds up the numbers on the cards that are drawn below each bollard.
+fn lengths_of_columns(tab: BrowserTab) -> List<Int> {
+  values = tab.texts(css(".on-rope")).map(number)
+  places = tab.bounding_boxes(css(".on-rope"))
+  tab.bounding_boxes(css(".bollard")).map(bollard => {
+    var total = 0
+    for at, place in places {
+      if place.x < bollard.x < place.x + place.width { total += values[at] }
+    }
+
+    total
+  })
+}
+
+// Works out the warning from the cards on the screen, as a player would, and compares the page's.
+fn check_screen(tab: BrowserTab, hour: Int) {
+  next_drop = number(neap_day.split(' ').list()[hour + 1])
+  lengths = lengths_of_columns(tab)
+  slack = lengths.map(length => max(length - next_drop, 0))
+  plates = tab.texts(css(".nameplate"))
+  warned = tab.texts(css(".warned"))
+  notice = tab.texts(css("#warning")).join("")
+  for berth, name in boat_names {
+    hits_left = berth > 0 and slack[berth - 1] + slack[berth] > 10
+    hits_right = berth < 5 and slack[berth] + slack[berth + 1] > 10
+    is_in_danger = lengths[berth] < next_drop or hits_left or hits_right
+    expect plates[berth] == "{name} {lengths[berth]}"
+    expect notice.contains(name) == is_in_danger and warned.has(plates[berth]) == is_in_danger
+  }
+
+  expect tab.count(css(".face")) == 24 + hour and tab.texts(css(".stock")) == ["{24 - hour}"]
+}
+
+test "taking every hint wins, and the page keeps the rules at every hour" {
+  set_time_limit(3m)
+  tab = open_tab("/")
+  tab.set_reduced_motion(true)
+  var move_count = 0
+  for hour in 0..24 {
+    loop {
+      check_screen(tab, hour)
+      tab.click("Hint")
+      if prompt_shown(tab) == "The pilot would draw now." { break }
+      tab.click(css(".destination:not(.faint)"))
+      move_count += 1
+    }
+
+    tab.click("Draw")
+  }
+
+  expect tab.is_visible("You brought six boats through two tides in {move_count} moves.")
+  expect tab.texts(css("#tide-table li")) == ["now 7"] and tab.is_disabled("Draw")
+}

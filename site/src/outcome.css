@@ -1,0 +1,27 @@
+section {
+  position: absolute;
+  inset: 3% 0 auto;
+  z-index: 3;
+  display: grid;
+  gap: 8px;
+  width: min(440px, 100% - 24px);
+  margin: 0 auto;
+  padding: clamp(12px, 2.4vh, 22px) 20px;
+  border-radius: 12px;
+  outline: 1px solid #b39a62;
+  outline-offset: -6px;
+  background: var(--paper);
+  box-shadow: 0 10px 30px #0007;
+  color: var(--night);
+  text-align: center;
+  animation: lower 700ms ease-out;
+}
+
+@keyframes lower {
+  from { opacity: 0; }
+}
+
+h2 { font-size: clamp(22px, 4vw, 30px); }
+.lost h2 { color: #a93325; }
+
+div { display: flex; justify-content: center; gap: 8px; margin-top: 4px; }

@@ -1,0 +1,23 @@
+// The placard that goes up over the quay when a game ends. It leaves the boats in view.
+import ./session
+import ./words
+
+pub view Outcome() {
+  <section id="outcome" class="light" class.lost={session.game.is_lost()} role="alert">
+    if session.game.is_won() { <Victory/> } else { <Wreck/> }
+  </section>
+}
+
+view Victory() {
+  <h2>"The fleet is safe"</h2>
+  <p>"You brought six boats through two tides in {session.current.move_count()} moves."</p>
+}
+
+view Wreck() {
+  <h2>"Trouble in hour {session.game.hour()}"</h2>
+  <p>{session.game.mishaps.map(words.mishap).join(" ")}</p>
+  <div>
+    <button class="primary" on.click={session.undo()}>"Take back the draw"</button>
+    <button on.click={session.start_over()}>"Start over"</button>
+  </div>
+}

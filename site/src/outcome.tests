@@ -1,0 +1,30 @@
+import test_tabs { css, open_tab, wait }
+import ./helpers { dealt_lengths, lengths, shift, warnings }
+
+with test_tabs
+
+test "drawing against a warning loses, and the draw can be taken back" {
+  tab = open_tab("/")
+  tab.double_click("Draw anyway")
+  expect tab.is_visible("Trouble in hour 1") and tab.is_visible("Curlew's rope snapped.")
+  expect tab.texts(css(".wrecked")) == ["Curlew 7"]
+  for button in ["Draw", "Hint", "shell 4 on the coil", "Draw from the stock of 23"] {
+    expect tab.is_disabled(button)
+  }
+
+  tab.click("Take back the draw")
+  expect tab.count(css("#outcome")) == 0 and warnings(tab) == ["Curlew will snap 1 short"]
+}
+
+test "boats that collide are drawn hull to hull, and the deal can be started over" {
+  tab = open_tab("/")
+  shift(tab, "shell 4 on the coil", "Curlew")
+  shift(tab, "shell 5 on Fulmar", "Avocet")
+  tab.click("Draw anyway")
+  wait(2s)
+  expect tab.is_visible("Avocet and Bittern collided. Fulmar's rope snapped.")
+  hulls = tab.bounding_boxes(css(".hull"))
+  expect hulls[0].overlaps(hulls[1]) and not hulls[2].overlaps(hulls[3])
+  tab.click("Start over")
+  expect lengths(tab) == dealt_lengths and tab.is_visible("Hour 0 of 24")
+}
