@@ -1,4 +1,5 @@
 // One game: the hours, the moves that each allows, the harbor warning, and how it all ends.
+import json { Json }
 import random
 import ./fleet { Berth, fleet_size }
 import ./hazards { Gap, Hazard, swinging_room }
@@ -9,6 +10,7 @@ import ./tides { Hour, Tides, last_hour }
 const dealt_slack = [0, 3, 4, 4, 5, 5]
 
 pub type Step = shift(Move) | draw
+pub Step is Json
 
 pub type Game {
   pub readonly tides: Tides,

@@ -1,4 +1,5 @@
 // The game that's being played, and what the player is doing in it.
+import storage
 import ./game { Step }
 import ./pilot
 import ./tableau { Grip, Move, Pile }
@@ -7,7 +8,9 @@ import ./words
 
 const first_voyage = Voyage { deal: voyage.deal(:neap, 1) }
 
-pub var current = first_voyage
+live saved = storage.slot("voyage", first_voyage, on.outside_change: let_go())
+
+pub live current = @saved.value
 pub live game = @current.game()
 
 // Held cards stay in their pile until they're put down, so letting go has nothing to undo.
@@ -47,12 +50,12 @@ pub fn draw() { _ = play(:draw) }
 
 pub fn undo() {
   let_go()
-  @current.undo()
+  @saved.change(it => it.undo())
 }
 
 pub fn start_over() {
   let_go()
-  @current.steps.clear()
+  @saved.change(it => it.steps.clear())
 }
 
 // The pilot hands the player the cards to move, and leaves the move to them.
@@ -68,5 +71,8 @@ pub fn ask_pilot() {
 
 fn play(step: Step) -> Bool {
   let_go()
-  @current.play(step)
+
+  // If another tab has played on unnoticed, this step was meant for a position that has gone.
+  seen = copy @current
+  @saved.change(it => it == seen and it.play(step))
 }

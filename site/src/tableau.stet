@@ -1,4 +1,5 @@
 // Where every card is, and the moves that take cards from one pile to another.
+import json { Json }
 import random
 import ./cards { Card, is_run }
 import ./fleet { Berth, fleet_size }
@@ -7,12 +8,13 @@ pub const stock_size = 24
 
 // The piles that are face up. The coil is the spare rope on the quay, where drawn cards land.
 pub type Pile = rope(Berth) | coil
+pub Pile is Json
 
 pub const piles: List<Pile> = List.filled_by(fleet_size, berth => Pile.rope(berth)) + [Pile.coil]
 
 // The cards of a pile from the position `start` to its end.
-pub data Grip { pile: Pile, start: Size }
-pub data Move { grip: Grip, to: Pile }
+pub data Grip is Json { pile: Pile, start: Size }
+pub data Move is Json { grip: Grip, to: Pile }
 
 pub fn Grip.covers(self, other: Grip) -> Bool { @pile == other.pile and @start <= other.start }
 

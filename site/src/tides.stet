@@ -1,4 +1,5 @@
 // The tide tables. The drop is the distance in fathoms from the top of the quay to the water.
+import json { Json }
 
 pub const hours_in_a_tide = 12
 pub const last_hour = 2 * hours_in_a_tide
@@ -11,6 +12,8 @@ pub table Tides | title: Str       | moves_an_hour: u8 {
   middling      | "Middling tides" | 4
   spring        | "Spring tides"   | 3
 }
+
+pub Tides is Json
 
 // Each day starts at high water, and its second tide goes out further than its first. The water
 // stands slack at each turn.

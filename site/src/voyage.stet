@@ -1,5 +1,6 @@
 // A deal and the steps taken in it. That's all that the page keeps of a game. The position is found
 // by playing the steps again, so nothing can reach one that the rules don't allow.
+import json { Json }
 import ./game { Game, Step }
 import ./hazards
 import ./pilot
@@ -10,7 +11,7 @@ const deal_count = 100_000_000
 
 pub type DealNumber = Int where 1 <= it < deal_count, "Use a number from 1 to 99999999."
 
-pub data Deal { tides: Tides, number: DealNumber, seed: Int }
+pub data Deal is Json { tides: Tides, number: DealNumber, seed: Int }
 
 // Shuffles until the fleet starts out safe and the pilot can win. That's over a third of shuffles
 // on the hardest tides.
@@ -24,7 +25,7 @@ fn is_fair(game: Game) -> Bool {
   hazards.find(game.tableau.lengths(), game.drop()).is_empty() and pilot.passage(game) is not none
 }
 
-pub data Voyage { deal: Deal, steps: List<Step> = [] }
+pub data Voyage is Json { deal: Deal, steps: List<Step> = [] }
 
 pub fn Voyage.game(self) -> Game {
   var game = Game(@deal.tides, @deal.seed)

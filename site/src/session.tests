@@ -1,0 +1,51 @@
+import test_tabs { css, open_blank_tab, open_tab }
+import ./helpers { dealt_lengths, lengths, shift }
+
+with test_tabs
+
+test "a game outlasts a reload, and can still be undone" {
+  tab = open_tab("/")
+  shift(tab, "shell 4 on the coil", "Curlew")
+  tab.click("Draw")
+  tab.reload()
+  expect lengths(tab) == "11 12 11 10 12 11" and tab.is_visible("Hour 1 of 24")
+  for _ in 0..2 { tab.click("Undo") }
+  expect lengths(tab) == dealt_lengths
+}
+
+test "two tabs share the game, and one lets go of a card that the other has moved" {
+  first = open_tab("/")
+  second = open_tab("/")
+  first.click("shell 4 on the coil")
+  shift(second, "shell 4 on the coil", "Dunlin")
+  expect lengths(first) == "11 12 7 14 12 11" and first.count(css(".held, .destination")) == 0
+}
+
+test "a tab that has fallen behind catches up, and doesn't draw in a position it never showed" {
+  tab = open_tab("/")
+  shift(tab, "shell 4 on the coil", "Dunlin")
+  in_danger = tab.stored(:local, "voyage")
+  shift(tab, "shell 4 on Dunlin", "Curlew")
+  tab.store(:local, "voyage", in_danger, is_heard: false)
+  tab.click("Draw")
+  expect lengths(tab) == "11 12 7 14 12 11" and tab.is_visible("Hour 0 of 24")
+}
+
+test "a save that's unreadable, or has an impossible move, gives a sound game" {
+  tab = open_blank_tab()
+  deal = `"deal":{"tides":"neap","number":1,"seed":1}`
+  cheat = `{"shift":{"grip":{"pile":{"rope":2},"start":99},"to":"coil"}}`
+  tab.store(:local, "voyage", "nonsense")
+  tab.visit("/")
+  expect lengths(tab) == dealt_lengths and tab.is_visible("Hour 0 of 24")
+  tab.store(:local, "voyage", "\{{deal},\"steps\":[{cheat},\"draw\"]}")
+  expect lengths(tab) == dealt_lengths and tab.is_visible("Hour 1 of 24")
+}
+
+test "the game goes on when nothing can be saved" {
+  tab = open_tab("/")
+  tab.set_storage_full(true)
+  shift(tab, "shell 4 on the coil", "Curlew")
+  tab.click("Draw")
+  expect lengths(tab) == "11 12 11 10 12 11" and tab.is_visible("Hour 1 of 24")
+}
