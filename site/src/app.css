@@ -33,3 +33,18 @@ aside {
   padding: 4px 20px 20px;
   overflow-y: auto;
 }
+
+#deal {
+  color: var(--mist);
+  font-size: 13px;
+}
+
+footer {
+  display: flex;
+  gap: 6px;
+  margin-top: auto;
+}
+
+footer button {
+  flex: 1;
+}

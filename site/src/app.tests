@@ -60,4 +60,11 @@ test "taking every hint wins, and the page keeps the rules at every hour" {
 
   expect tab.is_visible("You brought six boats through two tides in {move_count} moves.")
   expect tab.texts(css("#tide-table li")) == ["now 7"] and tab.is_disabled("Draw")
+
+  // Winning again by Undo isn't a second win.
+  for button in ["Undo", "Draw"] { tab.click(button) }
+  tab.reload()
+  tab.click("Play another")
+  expect tab.texts(css(".record"))
+    == ["1 won, best {move_count} moves", "Not won yet", "Not won yet"]
 }

@@ -13,7 +13,7 @@ import ./outcome { Outcome }
 import ./quay { Gauge, Quay, Water }
 import ./session
 
-pub view Harbor() {
+pub view Harbor(on.new_game) {
   var size = (940.0, 800.0)
   live scene = Layout(@size.0, @size.1, session.game.tableau.lengths())
 
@@ -27,7 +27,7 @@ pub view Harbor() {
     <Scenery game={session.game} layout={@scene}/>
     <Faces layout={@scene}/>
     <Handles layout={@scene}/>
-    if session.game.is_over() { <Outcome/> }
+    if session.game.is_over() { <Outcome on.new_game={on.new_game()}/> }
   </section>
 }
 

@@ -2,15 +2,16 @@
 import ./session
 import ./words
 
-pub view Outcome() {
+pub view Outcome(on.new_game) {
   <section id="outcome" class="light" class.lost={session.game.is_lost()} role="alert">
-    if session.game.is_won() { <Victory/> } else { <Wreck/> }
+    if session.game.is_won() { <Victory on.new_game={on.new_game()}/> } else { <Wreck/> }
   </section>
 }
 
-view Victory() {
+view Victory(on.new_game) {
   <h2>"The fleet is safe"</h2>
   <p>"You brought six boats through two tides in {session.current.move_count()} moves."</p>
+  <div><button class="primary" on.click={on.new_game()}>"Play another"</button></div>
 }
 
 view Wreck() {
@@ -18,6 +19,6 @@ view Wreck() {
   <p>{session.game.mishaps.map(words.mishap).join(" ")}</p>
   <div>
     <button class="primary" on.click={session.undo()}>"Take back the draw"</button>
-    <button on.click={session.start_over()}>"Start over"</button>
+    <button on.click={session.begin(session.current.deal)}>"Start over"</button>
   </div>
 }

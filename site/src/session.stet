@@ -1,17 +1,21 @@
 // The game that's being played, and what the player is doing in it.
 import storage
 import ./game { Step }
+import ./logbook { Logbook, Win }
 import ./pilot
 import ./tableau { Grip, Move, Pile }
-import ./voyage { Voyage }
+import ./voyage { Deal, Voyage }
 import ./words
 
 const first_voyage = Voyage { deal: voyage.deal(:neap, 1) }
 
 live saved = storage.slot("voyage", first_voyage, on.outside_change: let_go())
+live saved_wins = storage.slot("logbook", Logbook {})
 
 pub live current = @saved.value
 pub live game = @current.game()
+pub live is_under_way = not @current.steps.is_empty() and not @game.is_over()
+pub live logged = @saved_wins.value
 
 // Held cards stay in their pile until they're put down, so letting go has nothing to undo.
 pub var held: Grip? = none
@@ -46,16 +50,21 @@ pub fn put_on(to: Pile) {
   if not play(:shift(move)) and to != grip.pile { @remark = words.mismatch(@game.tableau, move) }
 }
 
-pub fn draw() { _ = play(:draw) }
+pub fn draw() {
+  if play(:draw) and @game.is_won() {
+    win = Win { deal: @current.deal, moves: @current.move_count() }
+    @saved_wins.change(it => it.record(win))
+  }
+}
 
 pub fn undo() {
   let_go()
   @saved.change(it => it.undo())
 }
 
-pub fn start_over() {
+pub fn begin(take deal: Deal) {
   let_go()
-  @saved.change(it => it.steps.clear())
+  @saved.set(Voyage { deal })
 }
 
 // The pilot hands the player the cards to move, and leaves the move to them.

@@ -1,0 +1,23 @@
+h2 { font-size: 26px; }
+
+.levels { display: grid; gap: 8px; }
+
+.level {
+  display: grid;
+  grid-template-columns: auto 1fr auto;
+  align-items: center;
+  gap: 2px 10px;
+  width: 100%;
+  padding: 10px 14px;
+  border: 1px solid #ffffff24;
+  border-radius: 10px;
+  cursor: pointer;
+}
+
+.level:has(:checked) { border-color: var(--brass); background: #f0c56214; }
+.level strong { font: 600 18px var(--font-heading); }
+.record { grid-column: 3; }
+.terms { grid-column: 2 / -1; }
+
+.numbers { display: flex; align-items: end; gap: 8px; }
+.numbers label { flex: 1; min-width: 0; }

@@ -1,0 +1,70 @@
+// The dialog for choosing the tides and a deal.
+import locale
+import widgets/dialog
+import ./session
+import ./tides { Tides }
+import ./voyage { DealNumber }
+
+// A random deal's number is short enough to tell a friend.
+const random_deals = 9999
+
+fn todays_number() -> DealNumber? {
+  today = try locale.local_date(Clock.now())
+  DealNumber.of(Int(today.year) * 10_000 + Int(today.month) * 100 + today.day)
+}
+
+pub view NewGame(on.close) {
+  var level = session.game.tides
+  var number = DealNumber.of(Random.below(random_deals) + 1)
+
+  fn deal() {
+    chosen = @number else return
+    session.begin(voyage.deal(@level, chosen))
+    on.close()
+  }
+
+  <dialog.Dialog aria-label="New game" on.close={on.close()}>
+    <form on.submit={deal()}>
+      <h2>"New game"</h2>
+      <div class="levels" role="radiogroup" aria-label="Tides">
+        for choice in Tides.all {
+          <Level level={choice} is_chosen={@level == choice} on.choose={@level = choice}/>
+        }
+      </div>
+      <div class="numbers">
+        <label>"Deal number" <input inputmode="numeric" required value={edit @number}/></label>
+        <button type="button" on.click={@number = todays_number()}>"Today's"</button>
+        <button type="button" on.click={@number = session.current.deal.number}>"Same again"</button>
+      </div>
+      <p class="muted">
+        "Every deal can be won. The same tides and number give a friend the same cards."
+        if session.is_under_way {
+          <strong>" Dealing ends the game that you're playing."</strong>
+        }
+      </p>
+      <footer>
+        <button type="button" on.click={on.close()}>"Cancel"</button>
+        <button class="primary">"Deal"</button>
+      </footer>
+    </form>
+  </dialog.Dialog>
+}
+
+view Level(level: Tides, is_chosen: Bool, on.choose) {
+  live range = level.lowest_water() - level.high_water()
+
+  <label class="level">
+    <input
+      type="radio"
+      name="tides"
+      value={level.name}
+      checked={is_chosen}
+      on.change={on.choose()}
+    />
+    <strong>{level.title}</strong>
+    <small class="record">{session.logged.summary(level)}</small>
+    <small class="terms">
+      "The water falls up to {@range} fathoms. {level.moves_an_hour} moves an hour."
+    </small>
+  </label>
+}

@@ -1,0 +1,44 @@
+import test_tabs { css, open_tab, role }
+import ./helpers { dealt_lengths, lengths, shift }
+
+with test_tabs
+
+test "a chosen deal has its own cards, and is the same for a friend" {
+  for browser in ["mine", "a friend's"] {
+    tab = open_tab("/", browser: browser)
+    tab.click("shell 4 on the coil")
+    tab.click("New game")
+    tab.type("Deal number", "2")
+    tab.click("Deal")
+    expect tab.is_visible("Neap tides, deal 2") and lengths(tab) == "12 12 7 11 9 11"
+    expect tab.count(css(".held")) == 0 and tab.count(role(:dialog)) == 0
+  }
+}
+
+test "today's deal on spring tides has three moves an hour, and its own tide table" {
+  tab = open_tab("/")
+  tab.click("New game")
+  tab.click(css("[value=spring]"))
+  tab.click("Today's")
+  tab.click("Deal")
+  tab.reload()
+  expect tab.is_visible("Spring tides, deal 20270301") and tab.is_visible("3 moves left this hour")
+  expect tab.texts(css("#tide-table text")) == ["6", "13", "6", "14", "6"]
+}
+
+test "a bad number deals nothing, and Cancel keeps the game" {
+  tab = open_tab("/")
+  shift(tab, "shell 4 on the coil", "Curlew")
+  tab.click("New game")
+  expect tab.has_text(role(:dialog), "Dealing ends the game that you're playing.")
+  for entry in ["", "0", "100000000", "kelp"] {
+    tab.type("Deal number", entry)
+    tab.click("Deal")
+    expect tab.count(role(:dialog)) == 1
+  }
+
+  tab.click("Cancel")
+  expect lengths(tab) == "11 12 11 10 12 11"
+  for button in ["New game", "Same again", "Deal"] { tab.click(button) }
+  expect lengths(tab) == dealt_lengths and tab.is_disabled("Undo")
+}
