@@ -39,6 +39,11 @@ aside {
   font-size: 13px;
 }
 
+.premise {
+  margin-top: 8px;
+  font: italic 15px / 1.35 var(--font-heading);
+}
+
 footer {
   display: flex;
   gap: 6px;

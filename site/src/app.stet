@@ -1,5 +1,7 @@
 import ./harbor { Harbor }
 import ./helm { Helm }
+import ./help { Help }
+import ./keys
 import ./new_game { NewGame }
 import ./session
 import ./tide_chart { TideChart }
@@ -7,11 +9,16 @@ import ./warning { Warning }
 
 view Page() {
   var is_choosing_deal = false
+  var is_reading_help = false
 
-  <main class="dark" on.keydown.escape={session.let_go()}>
+  <main class="dark" on.keydown={keys.press(event)}>
     <header>
       <h1>"Slack Water " <i>"Patience"</i></h1>
       <p id="deal">"{session.game.tides.title}, deal {session.current.deal.number}"</p>
+      <p class="premise">
+        "Each column is a mooring rope. Keep it long enough to reach the water, but not so slack "
+        "that neighbors collide."
+      </p>
     </header>
     <Harbor on.new_game={@is_choosing_deal = true}/>
     <aside>
@@ -19,9 +26,13 @@ view Page() {
       if not session.game.is_over() { <Warning game={session.game}/> }
       <TideChart game={session.game}/>
       <footer>
+        <button on.click={@is_reading_help = true}>"How to play"</button>
         <button on.click={@is_choosing_deal = true}>"New game"</button>
       </footer>
     </aside>
     if @is_choosing_deal { <NewGame on.close={@is_choosing_deal = false}/> }
+    if @is_reading_help {
+      <Help moves_an_hour={session.game.tides.moves_an_hour} on.close={@is_reading_help = false}/>
+    }
   </main>
 }

@@ -44,6 +44,16 @@ pub fn toggle(grip: Grip) {
   if @held == grip { let_go() } else { lift(grip) }
 }
 
+// A pile's key lifts its last card, then each longer run in turn, and then lets go. If the held
+// cards are from another pile, it puts them on this one.
+pub fn reach(pile: Pile) {
+  if @game.is_over() { return }
+  if @held is some(grip) and grip.pile != pile { return put_on(pile) }
+  held_count = if @held is some(grip) { @game.tableau.gripped(grip).size } else { 0 }
+  grips = @game.tableau.grips(pile)
+  if grips.get(held_count) is some(longer) { lift(longer) } else { let_go() }
+}
+
 pub fn put_on(to: Pile) {
   grip = @held else return
   move = Move { grip, to }
@@ -69,6 +79,7 @@ pub fn begin(take deal: Deal) {
 
 // The pilot hands the player the cards to move, and leaves the move to them.
 pub fn ask_pilot() {
+  if @game.is_over() { return }
   let_go()
   plan = pilot.plan(@game)
   @remark = words.advice(@game.tableau, plan)

@@ -1,0 +1,35 @@
+// The keyboard's shortcuts. One list feeds both the keys and the help.
+import widgets/shortcuts { Command }
+import ./session
+import ./tableau { Pile }
+
+pub type Order = reach(Pile) | draw | undo | hint | let_go
+
+pub const commands: List<Command<Order>> = [
+  Command { id: :reach(:rope(0)), label: "Avocet", keys: "1" },
+  Command { id: :reach(:rope(1)), label: "Bittern", keys: "2" },
+  Command { id: :reach(:rope(2)), label: "Curlew", keys: "3" },
+  Command { id: :reach(:rope(3)), label: "Dunlin", keys: "4" },
+  Command { id: :reach(:rope(4)), label: "Eider", keys: "5" },
+  Command { id: :reach(:rope(5)), label: "Fulmar", keys: "6" },
+  Command { id: :reach(:coil), label: "The coil", keys: "c" },
+  Command { id: :draw, label: "Draw", keys: "d" },
+  Command { id: :undo, label: "Undo", keys: "u" },
+  Command { id: :hint, label: "Hint", keys: "h" },
+  Command { id: :let_go, label: "Let go", keys: "escape" },
+]
+
+var listener = shortcuts.Listener()
+
+pub fn press(event: KeyEvent) {
+  // A key that's held down mustn't draw hour after hour.
+  if event.repeat { return }
+  order = @listener.press(event, commands) else return
+  match order {
+    :reach(pile) => session.reach(pile)
+    :draw => session.draw()
+    :undo => session.undo()
+    :hint => session.ask_pilot()
+    :let_go => session.let_go()
+  }
+}
