@@ -55,6 +55,7 @@ test "taking every hint wins, and the page keeps the rules at every hour" {
       move_count += 1
     }
 
+    expect tab.count(css(".moon")) == Int(12 <= hour < 22)
     tab.click("Draw")
   }
 

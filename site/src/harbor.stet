@@ -12,6 +12,8 @@ import ./layout { Layout }
 import ./outcome { Outcome }
 import ./quay { Gauge, Quay, Water }
 import ./session
+import ./sky { Sky, light_at }
+import ./town { Nightfall, Town }
 
 pub view Harbor(on.new_game) {
   var size = (940.0, 800.0)
@@ -32,9 +34,12 @@ pub view Harbor(on.new_game) {
 }
 
 view Scenery(game: Game, layout: Layout) {
-  <svg class="layer" aria-hidden="true">
+  <svg class="layer {light_at(game.hour()).name}" aria-hidden="true">
+    <Sky layout={layout} hour={game.hour()}/>
+    <Town layout={layout}/>
     <Quay layout={layout}/>
     <Water layout={layout} drop={game.drop()}/>
+    <Nightfall layout={layout}/>
     <Gauge layout={layout}/>
     if game.is_won() { <Bunting layout={layout}/> }
     if not game.is_over() { <Forecast game={game} layout={layout}/> }
