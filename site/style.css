@@ -17,6 +17,22 @@
   --swell: 900ms ease-in-out;
 }
 
+h1, h2, p {
+  margin: 0;
+}
+
+dialog {
+  background: #14303d;
+}
+
+.dark button:not(.primary, .plain, .light *) {
+  background: #21404f;
+}
+
+.dark button:not(.primary, .plain, .light *):enabled:hover {
+  background: #2c5163;
+}
+
 h2 {
   font-family: var(--font-heading);
   letter-spacing: 0;

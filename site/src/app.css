@@ -3,7 +3,7 @@ main {
   grid-template: "harbor header" auto "harbor office" minmax(0, 1fr) / minmax(0, 1fr) 340px;
   height: 100dvh;
   min-height: 560px;
-  max-width: 1680px;
+  max-width: 1920px;
   margin: 0 auto;
   background: var(--night);
   color: var(--paper);
@@ -11,7 +11,9 @@ main {
 
 header {
   grid-area: header;
-  padding: 20px 20px 14px;
+  margin: 18px 20px 10px;
+  padding-bottom: 14px;
+  border-bottom: 1px solid #ffffff1c;
 }
 
 h1 {
@@ -52,4 +54,33 @@ footer {
 
 footer button {
   flex: 1;
+}
+
+@media (height < 720px) {
+  .premise { display: none; }
+}
+
+/* On a phone the controls go below the harbor, and the page scrolls. */
+@media (width < 860px) {
+  main {
+    grid-template:
+      "header" auto
+      "harbor" clamp(490px, 100svh - 290px, 900px)
+      "office" auto / minmax(0, 1fr);
+    height: auto;
+  }
+
+  header {
+    display: flex;
+    flex-wrap: wrap;
+    align-items: baseline;
+    justify-content: space-between;
+    margin: 0;
+    padding: 8px 12px;
+    border: 0;
+  }
+
+  h1 { font-size: 19px; }
+  .premise { display: none; }
+  aside { gap: 10px; padding: 10px 12px 16px; }
 }

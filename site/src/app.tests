@@ -1,4 +1,4 @@
-import test_tabs { BrowserTab, css, open_tab }
+import test_tabs { BrowserTab, css, open_tab, wait }
 import ./helpers { prompt_shown }
 
 with test_tabs
@@ -68,4 +68,29 @@ test "taking every hint wins, and the page keeps the rules at every hour" {
   tab.click("Play another")
   expect tab.texts(css(".record"))
     == ["1 won, best {move_count} moves", "Not won yet", "Not won yet"]
+}
+
+test "on a phone, the whole fleet and the Draw button are in view, and a boat lifts its end card" {
+  tab = open_tab("/")
+  tab.resize(360, 700)
+  wait(1s)
+  expect not tab.overflows_horizontally(css("html"))
+  for place in tab.bounding_boxes(css(".face, .nameplate, .draw")) {
+    expect place.x + place.width <= 360.0 and place.y + place.height <= 700.0
+  }
+
+  hull = tab.bounding_boxes(css(".hull"))[2]
+  tab.finger_down(css("main"), hull.x + hull.width / 2.0, hull.y + hull.height)
+  tab.finger_up()
+  tab.tap("Put on Fulmar")
+  expect tab.is_visible("shell 1 on Fulmar")
+  for button in ["New game", "Deal"] { tab.tap(button) }
+  wait(1s)
+  expect tab.bounding_box(css(".stock")).y >= 0.0
+}
+
+test "clicking and typing at random breaks nothing" {
+  set_time_limit(2m)
+  tab = open_tab("/")
+  tab.run_random_steps(120)
 }

@@ -41,7 +41,7 @@ fn boat_depth(game: Game, berth: Berth) -> Int {
   var depth = max(game.tableau.length(berth), game.drop())
   for mishap in game.mishaps.filter(it => it.involves(berth)) {
     depth = max(depth, match mishap {
-      :snap(_) => game.drop() + 3
+      :snap(_) => game.drop() + 2
       :collision(left) => max(game.tableau.length(left), game.tableau.length(left + 1))
     })
   }

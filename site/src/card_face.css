@@ -26,8 +26,8 @@
 
 .held {
   z-index: 2;
-  box-shadow: 0 0 0 2px var(--ink), 6px 10px 14px #0009;
-  translate: 5px 7px;
+  box-shadow: 0 0 0 2px var(--ink), -6px 0 0 #0006;
+  translate: 3px 7px;
 }
 
 .dragged {

@@ -16,6 +16,18 @@ button {
   touch-action: none;
 }
 
+/* A one-fathom card is small for a finger, so its boat takes the touch too. */
+.rope-end::after {
+  content: "";
+  position: absolute;
+  inset: 100% 0 -48px;
+}
+
+/* A card can keep the focus after a draw has buried it. */
+[tabindex="-1"] {
+  outline: none;
+}
+
 .destination {
   z-index: 1;
   outline: none;

@@ -69,6 +69,7 @@ view Handle(layout: Layout, grip: Grip, card: Card) {
     area={layout.card(session.game.tableau, grip)}
     id="card-{card.id}"
     class.loose={@is_loose}
+    class.rope-end={grip.pile != :coil and session.game.tableau.gripped(grip).size == 1}
     aria-label="{@name} on {words.pile_name(grip.pile)}"
     aria-pressed={session.held == grip}
     tabindex={if @is_loose { 0 } else { -1 }}

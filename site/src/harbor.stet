@@ -10,7 +10,7 @@ import ./game { Game }
 import ./handles { Handles }
 import ./layout { Layout }
 import ./outcome { Outcome }
-import ./quay { Gauge, Quay, Water }
+import ./quay { Gauge, PileNames, Quay, Water }
 import ./session
 import ./sky { Sky, light_at }
 import ./town { Nightfall, Town }
@@ -40,6 +40,7 @@ view Scenery(game: Game, layout: Layout) {
     <Quay layout={layout}/>
     <Water layout={layout} drop={game.drop()}/>
     <Nightfall layout={layout}/>
+    <PileNames layout={layout}/>
     <Gauge layout={layout}/>
     if game.is_won() { <Bunting layout={layout}/> }
     if not game.is_over() { <Forecast game={game} layout={layout}/> }

@@ -42,7 +42,7 @@ pub view Help(moves_an_hour: u8, on.close) {
       <p>
         "A pile's key lifts its end card. Press it again for more of the run, or press another's to put the cards there."
       </p>
-      <shortcuts.Sheet commands={keys.commands}/>
+      <shortcuts.Sheet class="keys" commands={keys.commands}/>
     </details>
     <button class="primary" on.click={on.close()}>"Back to the harbor"</button>
   </dialog.Dialog>

@@ -6,7 +6,7 @@ import ./fleet { Berth, fleet_size }
 import ./tableau { Grip, Pile, Tableau, piles }
 
 // The picture has room for ropes this long, and its scale shrinks for a longer one.
-const usual_depth = 18
+const usual_depth = 16
 
 // So many of the coil's buried cards are always wide enough to read.
 const readable_count = 6
@@ -38,10 +38,10 @@ pub fn Layout.berth_x(self, berth: Berth) -> F64 {
 // The quay's deck runs from `deck_y` down to `quay_y`, where the wall and the ropes begin.
 pub fn Layout.deck_y(self) -> F64 { (@height * 0.25 - 84.0).clamp(40.0, @pick(70.0, 160.0)) }
 
-pub fn Layout.quay_y(self) -> F64 { @deck_y() + @pick(98.0, 128.0) }
+pub fn Layout.quay_y(self) -> F64 { @deck_y() + @pick(104.0, 138.0) }
 
 pub fn Layout.fathom(self) -> F64 {
-  room_for_boats = @pick(84.0, 104.0)
+  room_for_boats = @pick(76.0, 94.0)
   (@height - @quay_y() - room_for_boats) / F64(@depth)
 }
 
@@ -51,9 +51,9 @@ pub fn Layout.stock(self) -> Area {
   width = @pick(48.0, 66.0)
   Area {
     x: @berth_x(0) - width / 2.0,
-    y: @deck_y() + @pick(9.0, 11.0),
+    y: @deck_y() + @pick(18.0, 22.0),
     width,
-    height: @pick(64.0, 88.0),
+    height: @pick(60.0, 88.0),
   }
 }
 
@@ -68,10 +68,14 @@ pub fn Layout.rope(self, berth: Berth, from: Int, to: Int) -> Area {
   }
 }
 
-// The coil's top card lies beside the stock, and the rest are spread out to its right.
-fn Layout.coil_card(self, cards_above: Int, coil_size: Int) -> Area {
+pub fn Layout.coil_top(self) -> Area {
   stock = @stock()
-  top = Area { ..stock, x: stock.x + stock.width + @pick(14.0, 28.0) }
+  Area { ..stock, x: stock.x + stock.width + @pick(14.0, 28.0) }
+}
+
+// The coil's buried cards are spread out to the right of its top one.
+fn Layout.coil_card(self, cards_above: Int, coil_size: Int) -> Area {
+  top = @coil_top()
   if cards_above == 0 { return top }
   left = top.x + top.width + 3.0
   edge = @pick(20.0, 24.0)
@@ -96,7 +100,7 @@ pub fn Layout.card(self, tableau: Tableau, grip: Grip) -> Area {
 pub fn Layout.end(self, tableau: Tableau, pile: Pile) -> Area {
   size = tableau.cards(pile).size
   if size > 0 { return @card(tableau, Grip { pile, start: size - 1 }) }
-  if pile is :rope(berth) { @rope(berth, 0, 2) } else { @coil_card(0, 1) }
+  if pile is :rope(berth) { @rope(berth, 0, 2) } else { @coil_top() }
 }
 
 // The part of the picture in which cards can be put on a pile.

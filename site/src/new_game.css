@@ -15,9 +15,9 @@ h2 { font-size: 26px; }
 }
 
 .level:has(:checked) { border-color: var(--brass); background: #f0c56214; }
-.level strong { font: 600 18px var(--font-heading); }
-.record { grid-column: 3; }
-.terms { grid-column: 2 / -1; }
+.level strong { grid-area: 1 / 2; font: 600 18px var(--font-heading); }
+.record { grid-area: 1 / 3; color: var(--brass); }
+.terms { grid-column: 2 / -1; color: var(--mist); }
 
 .numbers { display: flex; align-items: end; gap: 8px; }
 .numbers label { flex: 1; min-width: 0; }

@@ -21,6 +21,9 @@ pub view NewGame(on.close) {
     chosen = @number else return
     session.begin(voyage.deal(@level, chosen))
     on.close()
+
+    // On a phone, the button that opens this dialog is a long way below the cards.
+    Window.scroll_to("harbor")
   }
 
   <dialog.Dialog aria-label="New game" on.close={on.close()}>

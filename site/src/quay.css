@@ -14,6 +14,8 @@
   to { translate: 80px 0; }
 }
 
+.pile-name { fill: #ecdcbc; font: italic 14px var(--font-heading); text-anchor: middle; }
+
 .gauge rect { fill: #0e222c70; }
 .gauge path { stroke: #ffffff60; }
 .gauge text { fill: #e6efee; font-size: 11px; text-anchor: middle; }

@@ -1,6 +1,6 @@
 // The quay, its wall and tide gauge, and the water that climbs them.
 import ./fleet { fleet_size }
-import ./layout { Layout }
+import ./layout { Area, Layout }
 
 pub view Quay(layout: Layout) {
   live edge = layout.quay_y()
@@ -54,6 +54,15 @@ pub view Water(layout: Layout, drop: Int) {
     </g>
     <rect id="water" fill="url(#ripples)" width="100%" height={layout.height}/>
   </g>
+}
+
+pub view PileNames(layout: Layout) {
+  <PileName area={layout.stock()} name="Stock"/>
+  <PileName area={layout.coil_top()} name="Coil"/>
+}
+
+view PileName(area: Area, name: Str) {
+  <text class="pile-name" x={area.x + area.width / 2.0} y={area.y - 5.0}>{name}</text>
 }
 
 pub view Gauge(layout: Layout) {

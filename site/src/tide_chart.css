@@ -15,3 +15,10 @@ ol { display: grid; grid-template-columns: repeat(7, 1fr); gap: 3px; margin: 0; 
 li { display: grid; justify-items: center; margin: 0; padding: 3px; border-radius: 6px; background: #ffffff0d; }
 .next { background: var(--brass); color: var(--night); }
 .next small { color: inherit; }
+
+/* On a phone the figures come first, so that they're nearer the cards. */
+@media (width < 860px) {
+  ol { order: -2; }
+  p { order: -1; }
+  svg { max-height: 130px; }
+}

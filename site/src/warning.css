@@ -42,3 +42,8 @@ li span {
   color: var(--tone);
   white-space: nowrap;
 }
+
+@media (width < 860px) {
+  section { gap: 2px; padding: 8px 10px; font-size: 13px; }
+  h2 { font-size: 16px; }
+}

@@ -88,6 +88,11 @@ pub fn mismatch(tableau: Tableau, move: Move) -> Text? {
 pub fn advice(tableau: Tableau, plan: List<Move>?) -> Text {
   moves = plan else return "The pilot sees no way to clear this warning. Undo a few steps."
   move = moves.first() else return "The pilot would draw now."
-  rest = if moves.size > 1 { "make {moves.size - 1} more" } else { "draw" }
+  rest = if moves.size > 1 {
+    "make {(moves.size - 1).with_noun("more move", "more moves")}"
+  } else {
+    "draw"
+  }
+
   "The pilot would move {run_name(tableau, move.grip)} to {pile_name(move.to)}, then {rest}."
 }
