@@ -70,3 +70,18 @@ test "a finger can drag, and an interrupted touch moves nothing" {
   shift(tab, "shell 4 on Curlew", "Dunlin")
   expect lengths(tab) == "11 12 7 14 12 11"
 }
+
+test "keys other than Escape wait for a drag to end" {
+  tab = open_tab("/")
+  carry(tab, "shell 5 on Fulmar", curlew_x, water_y)
+  for key in ["h", "d"] { tab.press(key) }
+  tab.pointer_up()
+  expect lengths(tab) == "11 12 12 10 12 6" and tab.is_visible("Hour 0 of 24")
+}
+
+test "a hint stays on show while its card is dragged" {
+  tab = open_tab("/")
+  tab.click("Hint")
+  carry(tab, "shell 4 on the coil", bittern_x, water_y)
+  expect tab.texts(css(".destination:not(.faint)")) == ["makes 11"]
+}

@@ -1,5 +1,6 @@
 // The keyboard's shortcuts. One list feeds both the keys and the help.
 import widgets/shortcuts { Command }
+import ./carrying
 import ./session
 import ./tableau { Pile }
 
@@ -25,6 +26,9 @@ pub fn press(event: KeyEvent) {
   // A key that's held down mustn't draw hour after hour.
   if event.repeat { return }
   order = @listener.press(event, commands) else return
+
+  // A key could swap the cards that are being dragged for others.
+  if carrying.offset is not none and order != :let_go { return }
   match order {
     :reach(pile) => session.reach(pile)
     :draw => session.draw()

@@ -17,6 +17,11 @@ pub view NewGame(on.close) {
   var level = session.game.tides
   var number = DealNumber.of(Random.below(random_deals) + 1)
 
+  fn repeat_current() {
+    @level = session.current.deal.tides
+    @number = session.current.deal.number
+  }
+
   fn deal() {
     chosen = @number else return
     session.begin(voyage.deal(@level, chosen))
@@ -37,7 +42,7 @@ pub view NewGame(on.close) {
       <div class="numbers">
         <label>"Deal number" <input inputmode="numeric" required value={edit @number}/></label>
         <button type="button" on.click={@number = todays_number()}>"Today's"</button>
-        <button type="button" on.click={@number = session.current.deal.number}>"Same again"</button>
+        <button type="button" on.click={repeat_current()}>"Same again"</button>
       </div>
       <p class="muted">
         "Every deal can be won. The same tides and number give a friend the same cards."

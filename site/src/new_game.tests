@@ -39,6 +39,8 @@ test "a bad number deals nothing, and Cancel keeps the game" {
 
   tab.click("Cancel")
   expect lengths(tab) == "11 12 11 10 12 11"
-  for button in ["New game", "Same again", "Deal"] { tab.click(button) }
+  tab.click("New game")
+  tab.click(css("[value=spring]"))
+  for button in ["Same again", "Deal"] { tab.click(button) }
   expect lengths(tab) == dealt_lengths and tab.is_disabled("Undo")
 }

@@ -35,6 +35,7 @@ pub fn let_go() {
 }
 
 pub fn lift(grip: Grip) {
+  if @held == grip { return }
   @suggested = none
   @remark = words.lift_refusal(@game, grip)
   @held = if @remark is none { grip } else { none }
