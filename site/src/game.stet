@@ -68,6 +68,15 @@ pub fn Game.warning(self) -> List<Hazard> {
     }
   }
 
+  // It gives the right reason too.
+  claim if not @is_over() {
+    every berth: Berth { result.has(:snap(berth)) == (@next_slack(berth) < 0) }
+  }
+
+  claim if not @is_over() {
+    every gap: Gap { result.has(:collision(gap)) == @would_hit(gap, gap + 1) }
+  }
+
   if @is_over() { return [] }
   hazards.find(@tableau.lengths(), @next_drop())
 }
@@ -89,6 +98,8 @@ pub fn Game.shift(edit self, move: Move) -> Bool {
 pub fn Game.draw(edit self) -> Bool {
   claim result == not (old self).is_over()
   claim if result { @hour() == (old self).hour() + 1 } else { identical(self, old self) }
+  claim identical(@tableau.ropes, old @tableau.ropes) and @tides == old @tides
+  claim if result { @moves_left == @tides.moves_an_hour }
 
   // No mishap comes without a warning, and no warning is a false alarm.
   claim if result { @mishaps == (old self).warning() }

@@ -1,8 +1,7 @@
 import test_tabs { css, open_tab, wait }
+import ./helpers { is_near }
 
 with test_tabs
-
-fn is_near(a: F64, b: F64) -> Bool { (a - b).abs() < 1.0 }
 
 test "a rope is drawn to the tide's scale, so Curlew's seven fathoms just reach the water" {
   tab = open_tab("/")

@@ -19,6 +19,8 @@ pub fn warnings(tab: BrowserTab) -> List<Text> { tab.texts(css("#warning li")) }
 
 pub fn prompt_shown(tab: BrowserTab) -> Text { tab.texts(css("#prompt")).join("") }
 
+pub fn is_near(a: F64, b: F64) -> Bool { (a - b).abs() < 1.0 }
+
 pub fn shift(tab: BrowserTab, cards: Str, to: Str) {
   tab.click(cards)
   tab.click("Put on {to}")

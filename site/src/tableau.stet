@@ -132,6 +132,14 @@ pub fn Tableau.shift(edit self, move: Move) -> Bool {
     pile == move.grip.pile or pile == move.to or @cards(pile) == (old self).cards(pile)
   }
 
+  // A card never lands on one that it doesn't match.
+  claim if result {
+    every at in max((old self).cards(move.to).size, 1)..@cards(move.to).size {
+      @cards(move.to)[at - 1].suit() == @cards(move.to)[at].suit()
+        or @cards(move.to)[at - 1].value() == @cards(move.to)[at].value()
+    }
+  }
+
   if not @allows(move) { return false }
   run: List<Card> = @gripped(move.grip)
   match move.grip.pile {
