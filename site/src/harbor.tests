@@ -1,5 +1,5 @@
 import test_tabs { css, open_tab, wait }
-import ./helpers { is_near }
+import ./helpers { is_near, shift }
 
 with test_tabs
 
@@ -30,4 +30,31 @@ test "each boat shows its rope's length, and the warning names the short one" {
   expect tab.texts(css(".next-drop")) == ["8"]
   expect tab.texts(css(".shared"))
     == ["slack 7/10", "slack 4/10", "slack 2/10", "slack 6/10", "slack 7/10"]
+}
+
+test "a boat hangs at its rope's end, or floats if the rope is too short" {
+  tab = open_tab("/")
+  tab.set_reduced_motion(true)
+  shift(tab, "fish 6 + fish 6 on Eider", "Dunlin")
+  wait(1s)
+  fathom = tab.bounding_box(css(`.on-rope[data-card="shell 1"]`)).height
+  plates = tab.bounding_boxes(css(".nameplate"))
+  for berth, below_curlew in [4.0, 5.0, 0.0, 15.0, 0.0, 4.0] {
+    expect is_near(plates[berth].y, plates[2].y + below_curlew * fathom)
+  }
+
+  expect plates[3].y + plates[3].height <= 800.0
+}
+
+test "the coil is spread out from its top card to its bottom one" {
+  tab = open_tab("/")
+  wait(1s)
+  names: List<Text> = ["shell 4", "anchor 1", "star 6", "shell 1", "star 4"]
+  lefts = names.map(name => tab.bounding_box(css(".on-coil[data-card='{name}']")).x)
+  for at in 1..lefts.size { expect lefts[at - 1] < lefts[at] }
+}
+
+test "the bright cards are those that can be lifted" {
+  tab = open_tab("/")
+  expect tab.texts(css(".on-rope.loose")).sorted().join("") == "12345666"
 }

@@ -44,3 +44,14 @@ test "a bad number deals nothing, and Cancel keeps the game" {
   for button in ["Same again", "Deal"] { tab.click(button) }
   expect lengths(tab) == dealt_lengths and tab.is_disabled("Undo")
 }
+
+test "each level gives its terms, and a loss isn't logged as a win" {
+  tab = open_tab("/")
+  for button in ["Draw anyway", "New game"] { tab.click(button) }
+  expect tab.texts(css(".record")) == ["Not won yet", "Not won yet", "Not won yet"]
+  expect tab.texts(css(".terms")) == [
+    "The water falls up to 6 fathoms. 4 moves an hour.",
+    "The water falls up to 7 fathoms. 4 moves an hour.",
+    "The water falls up to 8 fathoms. 3 moves an hour.",
+  ]
+}
