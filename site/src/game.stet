@@ -88,6 +88,7 @@ pub fn Game.shift(edit self, move: Move) -> Bool {
   claim result == ((old self).can_move() and (old @tableau).allows(move))
   claim if result { @moves_left == old @moves_left - 1 } else { identical(self, old self) }
   claim @hour() == (old self).hour() and @mishaps == old @mishaps
+  claim if result { identical(@tableau, (old @tableau).after(move)) }
 
   if not @can_move() or not @tableau.shift(move) { return false }
   @moves_left -= 1

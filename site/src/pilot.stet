@@ -70,9 +70,7 @@ fn extended(game: Game, plans: [Plan], width: Size) -> List<Plan> {
 
   options.sort_by(option => option.0)
   options[..min(width, options.size)].map(((cost, at, move)) => {
-    var outcome = copy plans[at].outcome
-    _ = outcome.shift(move)
-    Plan { moves: plans[at].moves + [move], outcome, cost }
+    Plan { moves: plans[at].moves + [move], outcome: plans[at].outcome.after(move), cost }
   })
 }
 

@@ -155,6 +155,12 @@ pub fn Tableau.shift(edit self, move: Move) -> Bool {
   true
 }
 
+pub fn Tableau.after(self, move: Move) -> Tableau {
+  var changed = copy self
+  _ = changed.shift(move)
+  changed
+}
+
 // Turns the top card of the stock, which is its last, onto the coil.
 pub fn Tableau.draw(edit self) {
   require not @stock.is_empty()
