@@ -1,5 +1,7 @@
 import test_tabs { css, open_blank_tab, open_tab }
 import ./helpers { dealt_lengths, lengths, shift }
+import ./recorded { recording, save }
+import ./tides { Tides }
 
 with test_tabs
 
@@ -48,4 +50,21 @@ test "the game goes on when nothing can be saved" {
   shift(tab, "shell 4 on the coil", "Curlew")
   tab.click("Draw")
   expect lengths(tab) == "11 12 11 10 12 11" and tab.is_visible("Hour 1 of 24")
+}
+
+test "a save from the first release is taken up where it stopped, on each level" {
+  tab = open_blank_tab()
+  for level in Tides.all {
+    won = recording(level)
+    tab.store(:local, "voyage", save(level, won.steps[..won.steps.size - 1]), is_heard: false)
+    tab.visit("/")
+    expect tab.is_visible("{level.title}, deal 1") and tab.is_visible("Hour 23 of 24")
+    tab.click("Draw")
+    expect tab.is_visible("You brought six boats through two tides in {won.move_count} moves.")
+    expect tab.stored(:local, "voyage") == save(level, won.steps)
+  }
+
+  tab.click("Play another")
+  expect tab.texts(css(".record"))
+    == ["1 won, best 23 moves", "1 won, best 41 moves", "1 won, best 38 moves"]
 }

@@ -1,3 +1,11 @@
+import ./recorded { recording }
+
+test "the tide tables are those that people's games were saved under" {
+  tides = each(Tides.neap, Tides.middling, Tides.spring)
+  expect List.filled_by(last_hour + 1, hour => tides.drop(hour)) == recording(tides).drops
+  expect tides.moves_an_hour == if tides == :spring { 3 } else { 4 }
+}
+
 test "the water goes out and comes back twice" {
   tides = each(Tides.neap, Tides.middling, Tides.spring)
   for hour in 0..last_hour {

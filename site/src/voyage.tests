@@ -1,3 +1,4 @@
+import ./recorded { recording, save }
 import ./tableau { Grip, Move }
 
 const splice = Step.shift(Move { grip: Grip { pile: :coil, start: 6 }, to: :rope(2) })
@@ -28,4 +29,12 @@ test "undo takes back one step at a time, and a refused step isn't one" {
     voyage.undo()
     expect voyage.game() == start
   }
+}
+
+test "every step of a win that the first release saved is still allowed, and it still wins" {
+  tides = each(Tides.neap, Tides.middling, Tides.spring)
+  saved = json.decode<Voyage>(save(tides, recording(tides).steps))
+  var replayed = Voyage { deal: saved.deal }
+  for step in saved.steps { expect replayed.play(step) }
+  expect saved.game().is_won() and saved.move_count() == recording(tides).move_count
 }
