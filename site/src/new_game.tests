@@ -55,3 +55,19 @@ test "each level gives its terms, and a loss isn't logged as a win" {
     "The water falls up to 8 fathoms. 3 moves an hour.",
   ]
 }
+
+// The other tests of deal numbers run as native code, and this runs the page's JavaScript.
+test "the page passes over the same shuffles, so a number gives its usual cards on each level" {
+  tab = open_tab("/")
+  for (level, dealt) in [
+    ("neap", "10 7 10 10 10 11"),
+    ("middling", "10 11 6 11 10 9"),
+    ("spring", "11 6 9 11 10 10"),
+  ] {
+    tab.click("New game")
+    tab.click(css("[value={level}]"))
+    tab.type("Deal number", "20270108")
+    tab.click("Deal")
+    expect lengths(tab) == dealt
+  }
+}

@@ -1,4 +1,8 @@
+import crc
+import json
+import ./recorded { recording }
 import ./tableau { Grip }
+import ./tides { Tides }
 
 test "the pilot's plan clears the warning within the hour's moves" {
   var game = Game(:neap, each(1..6))
@@ -25,3 +29,14 @@ test "the pilot's passage wins with its twenty-fourth draw" {
   for step in steps { expect not game.is_over() and game.play(step) }
   expect game.is_won() and steps.count(step => step == :draw) == 24
 }
+
+// A number gives the first shuffle that the pilot wins, so any change in how it plays changes some
+// deals, though perhaps none of the first forty. To give better hints, keep this pilot for dealing.
+test "the pilot plays as it always has, step for step" {
+  tides = each(Tides.neap, Tides.middling, Tides.spring)
+  passages = List.filled_by(40, seed => passage(Game(tides, seed)) else [])
+  expect crc.crc32(0, json.encode(passages)) == recording(tides).pilot_checksum
+}
+
+// A small change to these shows in too few games for a sample to find.
+expect quick_look == 16 and long_look == 200 and trouble_costs == [10_000, 4, 2]

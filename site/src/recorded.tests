@@ -9,6 +9,13 @@ pub data Recording {
   // The pilot's win of deal 1. "o6C" takes the coil's cards from position 6 to Curlew, and "-" draws.
   steps: Text,
   move_count: Int,
+
+  // A digit for each of deals 1 to 40, with how many shuffles were passed over for it.
+  passed_over: Text,
+
+  // CRC-32s of those deals' cards, and of how the pilot played the shuffles with seeds 0 to 39.
+  cards_checksum: u32,
+  pilot_checksum: u32,
 }
 
 pub fn recording(level: Tides) -> Recording {
@@ -21,6 +28,9 @@ pub fn recording(level: Tides) -> Recording {
         - - - F3o o19F C2o - F3o A4o o23A E2F - F2o B3o D2o - - - -
         """,
       move_count: 23,
+      passed_over: "0000100000001000110001000001001000001000",
+      cards_checksum: 0x7492ff59,
+      pilot_checksum: 0xf162cf86,
     }
     :middling => Recording {
       seed: 1,
@@ -31,6 +41,9 @@ pub fn recording(level: Tides) -> Recording {
         A5o D2A F3D - A5o C3A D2o C2o - B2o D1o F2D E2o - - - -
         """,
       move_count: 41,
+      passed_over: "0100000000000000001300020000000000000000",
+      cards_checksum: 0xe5b1c4f3,
+      pilot_checksum: 0x5d463d98,
     }
     :spring => Recording {
       seed: 500_000_001,
@@ -41,6 +54,9 @@ pub fn recording(level: Tides) -> Recording {
         A3o B2o D2A - C0o F2C A3o - - -
         """,
       move_count: 38,
+      passed_over: "5321000201004210022700146114231010020402",
+      cards_checksum: 0x3cfc824a,
+      pilot_checksum: 0xcfe86ca1,
     }
   }
 }

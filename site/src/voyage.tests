@@ -1,3 +1,4 @@
+import crc
 import ./recorded { recording, save }
 import ./tableau { Grip, Move }
 
@@ -37,4 +38,22 @@ test "every step of a win that the first release saved is still allowed, and it 
   var replayed = Voyage { deal: saved.deal }
   for step in saved.steps { expect replayed.play(step) }
   expect saved.game().is_won() and saved.move_count() == recording(tides).move_count
+}
+
+fn dealt_cards(dealt: Deal) -> Text {
+  tableau = Game(dealt.tides, dealt.seed).tableau
+  piles = tableau.ropes + [tableau.coil, tableau.stock]
+  piles.map(pile => pile.map(card => card.name()).join(", ")).join("; ")
+}
+
+test "the first forty numbers on each level give the cards that they always have" {
+  tides = each(Tides.neap, Tides.middling, Tides.spring)
+  deals = List.filled_by(40, at => deal(tides, at + 1))
+  expect deals.map(it => "{it.seed / 100_000_000}").join("") == recording(tides).passed_over
+  expect crc.crc32(0, deals.map(dealt_cards).join("\n")) == recording(tides).cards_checksum
+}
+
+test "a date and the highest number give the shuffles that they always have" {
+  expect Tides.all.map(tides => deal(tides, 20270108).seed) == [20270108, 120270108, 820270108]
+  expect Tides.all.map(tides => deal(tides, 99999999).seed) == [99999999, 99999999, 399999999]
 }
