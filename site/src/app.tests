@@ -1,12 +1,9 @@
 import test_tabs { BrowserTab, css, open_tab, wait }
-import ./helpers { prompt_shown }
+import ./helpers { boat_names, number, prompt_shown }
 
 with test_tabs
 
-const boat_names: List<Text> = ["Avocet", "Bittern", "Curlew", "Dunlin", "Eider", "Fulmar"]
 const neap_day = "7 8 9 10 11 11 11 10 9 8 7 7 7 8 9 11 12 13 13 12 11 9 8 7 7"
-
-fn number(text: Str) -> Int { text.to_int() else panic("that isn't a number") }
 
 // Adds up the numbers on the cards that are drawn below each bollard.
 fn lengths_of_columns(tab: BrowserTab) -> List<Int> {

@@ -11,7 +11,10 @@
 // The first cards to be drawn are a shell 4, an anchor 5 and a fish 5.
 import test_tabs { BrowserTab, css }
 
+pub const boat_names: List<Text> = ["Avocet", "Bittern", "Curlew", "Dunlin", "Eider", "Fulmar"]
 pub const dealt_lengths = "11 12 7 10 12 11"
+
+pub fn number(text: Str) -> Int { text.to_int() else panic("that isn't a number") }
 
 pub fn lengths(tab: BrowserTab) -> Text { tab.texts(css(".nameplate tspan")).join(" ") }
 

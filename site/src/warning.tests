@@ -1,0 +1,155 @@
+import json
+import random
+import test_tabs { BoundingBox, BrowserTab, css, open_tab, wait }
+import ./cards { Suit }
+import ./helpers { boat_names, number, warnings }
+import ./recorded { recording, save }
+import ./tides { Tides }
+import ./voyage { Voyage }
+
+with test_tabs
+
+fn encloses(outer: BoundingBox, inner: BoundingBox) -> Bool {
+  outer.x <= inner.x < inner.x + inner.width <= outer.x + outer.width
+    and outer.y <= inner.y < inner.y + inner.height <= outer.y + outer.height
+}
+
+// Six boats can't have more than eight.
+test "eight hazards at once are all in the warning, and then all on the placard" {
+  tab = open_tab("/")
+  tab.store(:local, "voyage", save(:neap, "o6C - o6D - - A4D B3A D1C F0E"))
+  for (width, height) in [(1100, 600), (360, 700)] {
+    tab.resize(width, height)
+    wait(1s)
+    expect warnings(tab) == [
+      "Avocet will snap 1 short",
+      "Bittern will snap 1 short",
+      "Bittern and Curlew will collide 1 over",
+      "Curlew and Dunlin will collide 1 over",
+      "Dunlin will snap 5 short",
+      "Dunlin and Eider will collide 2 over",
+      "Eider and Fulmar will collide 2 over",
+      "Fulmar will snap 11 short",
+    ]
+    notice = tab.bounding_box(css("#warning"))
+    list = tab.bounding_box(css("#warning ul"))
+    for line in tab.bounding_boxes(css("#warning li")) {
+      expect encloses(notice, line) and encloses(list, line)
+    }
+
+    tab.click("Draw anyway")
+    expect tab.texts(css("#outcome p")) == [
+      "Avocet's rope snapped. Bittern's rope snapped. Bittern and Curlew collided. "
+        + "Curlew and Dunlin collided. Dunlin's rope snapped. Dunlin and Eider collided. "
+        + "Eider and Fulmar collided. Fulmar's rope snapped.",
+    ]
+    placard = tab.bounding_box(css("#outcome"))
+    expect encloses(tab.bounding_box(css("#harbor")), placard)
+    expect encloses(placard, tab.bounding_box(css("#outcome p")))
+    tab.click("Take back the draw")
+  }
+}
+
+data Face { name: Text, value: Int, place: BoundingBox }
+
+fn faces(tab: BrowserTab, kind: Str) -> List<Face> {
+  var found = List<Face>()
+  for suit in Suit.all {
+    of_suit = css("{kind}.suit-{suit.name}")
+    if tab.count(of_suit) == 0 { continue }
+    places = tab.bounding_boxes(of_suit)
+    for at, figure in tab.texts(of_suit) {
+      found.push(Face { name: "{suit.name} {figure}", value: number(figure), place: places[at] })
+    }
+  }
+
+  found
+}
+
+// Checks that each pile on the screen has just the game's cards, in order, and adds up the ropes.
+fn read_ropes(tab: BrowserTab, game: Game) -> List<Int> {
+  coil = faces(tab, ".on-coil").sorted_by(face => -face.place.x)
+  expect coil.map(face => face.name) == game.tableau.coil.map(card => card.name())
+  hanging = faces(tab, ".on-rope").sorted_by(face => face.place.y)
+  expect hanging.size + coil.size == 24 + game.hour()
+  var lengths = List<Int>()
+  for berth, bollard in tab.bounding_boxes(css(".bollard")) {
+    rope = hanging.filter(face => face.place.x < bollard.x < face.place.x + face.place.width)
+    expect rope.map(face => face.name) == game.tableau.ropes[berth].map(card => card.name())
+    lengths.push(rope.sum(face => face.value))
+  }
+
+  lengths
+}
+
+// What the page should say, worked out from README.md with none of the program's rules or words.
+data Expected {
+  plates: List<Text> = [],
+  signs: List<Text> = [],
+  warnings: List<Text> = [],
+  mishaps: List<Text> = [],
+}
+
+fn expected(lengths: [Int], drop: Int) -> Expected {
+  slack = lengths.map(length => max(length - drop, 0))
+  var page = Expected {}
+  for berth, name in boat_names {
+    page.plates.push("{name} {lengths[berth]}")
+    if lengths[berth] < drop {
+      page.warnings.push("{name} will snap {drop - lengths[berth]} short")
+      page.mishaps.push("{name}'s rope snapped.")
+    }
+
+    neighbor = boat_names.get(berth + 1) else continue
+    between = slack[berth] + slack[berth + 1]
+    page.signs.push("slack {between}/10")
+    if between > 10 {
+      page.warnings.push("{name} and {neighbor} will collide {between - 10} over")
+      page.mishaps.push("{name} and {neighbor} collided.")
+    }
+  }
+
+  page
+}
+
+// Follows the recorded win up to this hour, and then makes up to three moves at random.
+fn strayed(level: Tides, hour: Int) -> Voyage {
+  won = json.decode<Voyage>(save(level, recording(level).steps))
+  var played = Voyage { deal: won.deal }
+  for step in won.steps {
+    if played.game().hour() < hour { expect played.play(step) }
+  }
+
+  var rng = random.new(hour)
+  for _ in 0..(hour + Int(level)) % 4 {
+    if rng.choice(played.game().tableau.moves()) is some(move) { expect played.play(:shift(move)) }
+  }
+
+  played
+}
+
+test "at every hour of every level, the warning and the placard agree with the cards on screen" {
+  set_time_limit(4m)
+  level = each(Tides.neap, Tides.middling, Tides.spring)
+  tab = open_tab("/")
+  tab.set_reduced_motion(true)
+  var hazard_counts = List<Int>()
+  for hour in 0..24 {
+    played = strayed(level, hour)
+    tab.store(:local, "voyage", json.encode(played))
+    drop = recording(level).drops[hour + 1]
+    page = expected(read_ropes(tab, played.game()), drop)
+    in_danger = page.plates.filter(plate => page.warnings.join(" ").contains(plate.cut(' ').0))
+    expect warnings(tab) == page.warnings and tab.texts(css(".warned")) == in_danger
+    expect tab.is_visible("Every boat will ride safely.") == in_danger.is_empty()
+    expect tab.has_text(css("#warning p"), " {drop} fathoms below")
+    expect tab.texts(css(".nameplate")) == page.plates and tab.texts(css(".shared")) == page.signs
+    tab.click(if in_danger.is_empty() { "Draw" } else { "Draw anyway" })
+    expect tab.texts(css("#outcome.lost p")).join("") == page.mishaps.join(" ")
+    expect tab.texts(css(".wrecked")) == in_danger
+    hazard_counts.push(page.warnings.size)
+  }
+
+  // The positions have to include quiet ones and crowded ones.
+  expect hazard_counts.has(0) and hazard_counts.any(count => count >= 4)
+}
