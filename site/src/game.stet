@@ -85,7 +85,7 @@ pub fn Game.can_move(self) -> Bool { @moves_left > 0 and not @is_over() }
 
 // Returns false, and changes nothing, if the move isn't allowed.
 pub fn Game.shift(edit self, move: Move) -> Bool {
-  claim result == ((old self).can_move() and (old @tableau).allows(move))
+  claim result == ((old self).can_move() and (old @tableau).is_legal(move))
   claim if result { @moves_left == old @moves_left - 1 } else { identical(self, old self) }
   claim @hour() == (old self).hour() and @mishaps == old @mishaps
   claim if result { identical(@tableau, (old @tableau).after(move)) }

@@ -6,7 +6,8 @@ pub data Recording {
   seed: Int,
   drops: List<Int>,
 
-  // The pilot's win of deal 1. "o6C" takes the coil's cards from position 6 to Curlew, and "-" draws.
+  // The pilot's win of deal 1. "o6C" takes the coil's cards from position 6 to Curlew, and "-"
+  // draws.
   steps: Text,
   move_count: Int,
 
@@ -34,7 +35,9 @@ pub fn recording(level: Tides) -> Recording {
     }
     :middling => Recording {
       seed: 1,
-      drops: [6, 7, 8, 10, 11, 12, 12, 11, 10, 8, 7, 6, 6, 7, 9, 11, 12, 13, 13, 12, 10, 8, 7, 6, 6],
+      drops: [
+        6, 7, 8, 10, 11, 12, 12, 11, 10, 8, 7, 6, 6, 7, 9, 11, 12, 13, 13, 12, 10, 8, 7, 6, 6,
+      ],
       steps: """
         F1C B2F E2D - o7C o6E o5A o4F - o4B D2A o3D - - - - - A6o C2o E2o - D1o B2D - - - -
         D1B o18D o17D - D2C A5D o17A - o17E D2F o16D - - A4F F3A o17B o16F - o16C B3o -
@@ -47,7 +50,9 @@ pub fn recording(level: Tides) -> Recording {
     }
     :spring => Recording {
       seed: 500_000_001,
-      drops: [6, 7, 9, 11, 12, 13, 13, 12, 10, 8, 7, 6, 6, 7, 9, 11, 13, 14, 14, 13, 11, 9, 7, 6, 6],
+      drops: [
+        6, 7, 9, 11, 12, 13, 13, 12, 10, 8, 7, 6, 6, 7, 9, 11, 13, 14, 14, 13, 11, 9, 7, 6, 6,
+      ],
       steps: """
         E1C o6E o5B - o5F o4A o3D - B2C o3B o2E - E2F o2E - - - - E2o C3o A4F - D1o B2D F2o - - -
         A3F - E1A o20E o19C - o19B F2D o18F - o18C o17E o16D - E2F o16E - - - - D2o E2D C4o -

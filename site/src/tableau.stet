@@ -54,6 +54,8 @@ pub fn Tableau.lay_rope(edit self, berth: Berth, length: Int) {
 }
 
 pub fn Tableau.cards(self, pile: Pile) -> [Card] {
+  claim if pile is :rope(berth) { result == @ropes[berth] } else { result == @coil }
+
   match pile {
     :rope(berth) => @ropes[berth]
     :coil => @coil
@@ -72,10 +74,36 @@ pub fn Tableau.length(self, berth: Berth) -> Int {
   @ropes[berth].sum(card => card.value())
 }
 
-pub fn Tableau.lengths(self) -> List<Int> { List.filled_by(fleet_size, berth => @length(berth)) }
+pub fn Tableau.lengths(self) -> List<Int> {
+  claim result.size == fleet_size
+  claim every berth: Berth { result[berth] == @ropes[berth].sum(card => card.value()) }
+
+  List.filled_by(fleet_size, berth => @length(berth))
+}
+
+// These three are README.md's rule for a move. They mustn't call `matches`, `is_run`, `can_lift` or
+// `allows`, which are checked against them.
+spec fn are_alike(a: Card, b: Card) -> Bool { a.suit() == b.suit() or a.value() == b.value() }
+
+spec fn Tableau.is_free(self, grip: Grip) -> Bool {
+  :rope(berth) = grip.pile else return grip.start + 1 == @coil.size
+  rope = @ropes[berth]
+  grip.start < rope.size
+    and every at in grip.start + 1..rope.size { are_alike(rope[at - 1], rope[at]) }
+}
+
+pub spec fn Tableau.is_legal(self, move: Move) -> Bool {
+  target = @cards(move.to)
+  @is_free(move.grip)
+    and move.to != move.grip.pile
+    and (target.is_empty()
+      or are_alike(target[target.size - 1], @cards(move.grip.pile)[move.grip.start]))
+}
 
 // A rope gives up any run at its end, but the coil only gives up its top card.
 pub fn Tableau.can_lift(self, grip: Grip) -> Bool {
+  claim result == @is_free(grip)
+
   pile = @cards(grip.pile)
   if grip.start >= pile.size { return false }
   if grip.pile == :coil { grip.start == pile.size - 1 } else { is_run(pile[grip.start..]) }
@@ -83,6 +111,9 @@ pub fn Tableau.can_lift(self, grip: Grip) -> Bool {
 
 // A run goes onto an end that matches its first card, or onto an empty pile.
 pub fn Tableau.allows(self, move: Move) -> Bool {
+  claim result == @is_legal(move)
+  claim never panics
+
   if move.to == move.grip.pile or not @can_lift(move.grip) { return false }
   end = @cards(move.to).last() else return true
   end.matches(@cards(move.grip.pile)[move.grip.start])
@@ -110,6 +141,12 @@ pub fn Tableau.moves(self) -> List<Move> {
 
 // The ropes' lengths as they would be after a move that's allowed.
 pub fn Tableau.lengths_after(self, move: Move) -> List<Int> {
+  claim if @is_legal(move) {
+    every berth: Berth {
+      result[berth] == @after(move).ropes[berth].sum(card => card.value())
+    }
+  }
+
   moved = @gripped(move.grip).sum(card => card.value())
   var lengths = @lengths()
   if move.grip.pile is :rope(berth) { lengths[berth] -= moved }
@@ -120,7 +157,7 @@ pub fn Tableau.lengths_after(self, move: Move) -> List<Int> {
 // Returns false, and changes nothing, if the move isn't allowed.
 pub fn Tableau.shift(edit self, move: Move) -> Bool {
   spec source = (old self).cards(move.grip.pile)
-  claim result == (old self).allows(move)
+  claim result == (old self).is_legal(move)
   claim result or identical(self, old self)
   claim @stock == old @stock
   claim if result {
@@ -130,6 +167,14 @@ pub fn Tableau.shift(edit self, move: Move) -> Bool {
 
   claim every pile: Pile {
     pile == move.grip.pile or pile == move.to or @cards(pile) == (old self).cards(pile)
+  }
+
+  // Just the run's fathoms go from one pile to the other.
+  claim if result {
+    moved = source[move.grip.start..].sum(card => card.value())
+    @cards(move.grip.pile).sum(card => card.value()) == source.sum(card => card.value()) - moved
+      and @cards(move.to).sum(card => card.value())
+        == (old self).cards(move.to).sum(card => card.value()) + moved
   }
 
   // A card never lands on one that it doesn't match.
@@ -165,7 +210,7 @@ pub fn Tableau.after(self, move: Move) -> Tableau {
 pub fn Tableau.draw(edit self) {
   require not @stock.is_empty()
   claim identical(@ropes, old @ropes)
-  claim @stock.size == old @stock.size - 1
+  claim @stock.size == old @stock.size - 1 and @stock == (old @stock)[..@stock.size]
   claim @coil == old @coil + [(old @stock)[@stock.size]]
 
   card = @stock.remove(@stock.size - 1)
