@@ -21,9 +21,26 @@ pub type Game {
   pub readonly mishaps: List<Hazard>,
 }
   claim @moves_left <= @tides.moves_an_hour
+  // However it's reached, no game is won with a rope short of the water, or two hulls in reach.
+  claim if @tableau.stock.is_empty() and @mishaps.is_empty() {
+    is_moored(@tableau, @tides.drop(last_hour))
+  }
+  // Nor is one ever lost with the whole fleet safe.
+  claim if not @mishaps.is_empty() {
+    not is_moored(@tableau, @tides.drop(last_hour - @tableau.stock.size))
+  }
+
+// Every rope reaches the water, and no neighbors have too much slack between them. The 10 is
+// README.md's, so that `swinging_room` is checked too.
+pub spec fn is_moored(tableau: Tableau, drop: Int) -> Bool {
+  (every berth: Berth { tableau.length(berth) >= drop }) and every gap: Gap {
+    tableau.length(gap) + tableau.length(gap + 1) <= 2 * drop + 10
+  }
+}
 
 pub fn Game.new(tides: Tides, seed: Int) -> Game {
   claim result.hour() == 0 and not result.is_over()
+  claim result.tides == tides and result.moves_left == tides.moves_an_hour
 
   var rng = random.new(seed)
   var dealt = Tableau.shuffled(edit rng)
@@ -45,9 +62,17 @@ pub fn Game.next_drop(self) -> Int {
 
 pub fn Game.is_lost(self) -> Bool { not @mishaps.is_empty() }
 
-pub fn Game.is_won(self) -> Bool { @hour() == last_hour and not @is_lost() }
+pub fn Game.is_won(self) -> Bool {
+  claim result == (@hour() == 24 and @mishaps.is_empty())
 
-pub fn Game.is_over(self) -> Bool { @is_won() or @is_lost() }
+  @hour() == last_hour and not @is_lost()
+}
+
+pub fn Game.is_over(self) -> Bool {
+  claim result == (@tableau.stock.is_empty() or not @mishaps.is_empty())
+
+  @is_won() or @is_lost()
+}
 
 spec fn Game.next_slack(self, berth: Int) -> Int {
   @tableau.ropes[berth].sum(card => card.value()) - @tides.drop(@hour() + 1)
@@ -83,11 +108,18 @@ pub fn Game.warning(self) -> List<Hazard> {
 
 pub fn Game.can_move(self) -> Bool { @moves_left > 0 and not @is_over() }
 
+// README.md's rule for which steps may be taken. It mustn't call `can_move`.
+pub spec fn Game.is_legal(self, step: Step) -> Bool {
+  if @is_over() { return false }
+  :shift(move) = step else return true
+  @moves_left > 0 and @tableau.is_legal(move)
+}
+
 // Returns false, and changes nothing, if the move isn't allowed.
 pub fn Game.shift(edit self, move: Move) -> Bool {
-  claim result == ((old self).can_move() and (old @tableau).is_legal(move))
+  claim result == (old self).is_legal(:shift(move))
   claim if result { @moves_left == old @moves_left - 1 } else { identical(self, old self) }
-  claim @hour() == (old self).hour() and @mishaps == old @mishaps
+  claim @hour() == (old self).hour() and @mishaps == old @mishaps and @tides == old @tides
   claim if result { identical(@tableau, (old @tableau).after(move)) }
 
   if not @can_move() or not @tableau.shift(move) { return false }
@@ -101,6 +133,13 @@ pub fn Game.draw(edit self) -> Bool {
   claim if result { @hour() == (old self).hour() + 1 } else { identical(self, old self) }
   claim identical(@tableau.ropes, old @tableau.ropes) and @tides == old @tides
   claim if result { @moves_left == @tides.moves_an_hour }
+
+  // The stock's top card lands on the coil, and the rest keep their order.
+  claim if result {
+    left = @tableau.stock.size
+    @tableau.stock == (old @tableau.stock)[..left]
+      and @tableau.coil == old @tableau.coil + [(old @tableau.stock)[left]]
+  }
 
   // No mishap comes without a warning, and no warning is a false alarm.
   claim if result { @mishaps == (old self).warning() }
@@ -117,13 +156,33 @@ pub fn Game.draw(edit self) -> Bool {
   }
 
   if @is_over() { return false }
+  drop = @next_drop()
   @tableau.draw()
   @moves_left = @tides.moves_an_hour
-  @mishaps = hazards.find(@tableau.lengths(), @drop())
+  @mishaps = hazards.find(@tableau.lengths(), drop)
   true
 }
 
+// All that a legal step does to a game.
+pub spec fn Game.leads_to(self, step: Step, next: Game) -> Bool {
+  next.tides == @tides and match step {
+    :shift(move) => identical(next.tableau, @tableau.after(move))
+      and next.moves_left == @moves_left - 1
+      and next.mishaps.is_empty()
+    :draw => identical(next.tableau.ropes, @tableau.ropes)
+      and next.tableau.stock == @tableau.stock[..@tableau.stock.size - 1]
+      and next.tableau.coil == @tableau.coil + [@tableau.stock[@tableau.stock.size - 1]]
+      and next.moves_left == @tides.moves_an_hour
+      and next.mishaps == @warning()
+  }
+}
+
+// Returns false, and changes nothing, if the step isn't allowed.
 pub fn Game.play(edit self, step: Step) -> Bool {
+  claim result == (old self).is_legal(step)
+  claim if result { (old self).leads_to(step, self) } else { identical(self, old self) }
+  claim never panics
+
   match step {
     :shift(move) => @shift(move)
     :draw => @draw()
