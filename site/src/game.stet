@@ -188,3 +188,9 @@ pub fn Game.play(edit self, step: Step) -> Bool {
     :draw => @draw()
   }
 }
+
+pub fn Game.after(self, step: Step) -> Game {
+  var changed = copy self
+  _ = changed.play(step)
+  changed
+}

@@ -27,7 +27,14 @@ fn is_fair(game: Game) -> Bool {
 
 pub data Voyage is Json { deal: Deal, steps: List<Step> = [] }
 
+spec fn replayed(start: Game, steps: [Step]) -> Game {
+  last = steps.last() else return start
+  replayed(start, steps[..steps.size - 1]).after(last)
+}
+
 pub fn Voyage.game(self) -> Game {
+  claim identical(result, replayed(Game(@deal.tides, @deal.seed), @steps))
+
   var game = Game(@deal.tides, @deal.seed)
   for step in @steps { _ = game.play(step) }
   game
@@ -35,12 +42,29 @@ pub fn Voyage.game(self) -> Game {
 
 // Returns false, and changes nothing, if the step isn't allowed.
 pub fn Voyage.play(edit self, step: Step) -> Bool {
+  claim result == (old self).game().is_legal(step)
+  claim if result { (old self).game().leads_to(step, @game()) } else { identical(self, old self) }
+  claim if result { @deal == old @deal and @steps == old @steps + [step] }
+
   var game = @game()
   if not game.play(step) { return false }
   @steps.push(step)
   true
 }
 
-pub fn Voyage.undo(edit self) { _ = @steps.pop() }
+pub fn Voyage.undo(edit self) {
+  claim @deal == old @deal and @steps == (old @steps)[..max(old @steps.size - 1, 0)]
+
+  _ = @steps.pop()
+}
+
+// Nothing calls this. It proves that Undo brings back the very position that a step was taken in.
+pub fn undo_takes_back(take voyage: Voyage, step: Step) -> Bool {
+  claim result
+
+  before = voyage.game()
+  if voyage.play(step) { voyage.undo() }
+  voyage.game() == before
+}
 
 pub fn Voyage.move_count(self) -> Int { @steps.count(step => step != :draw) }
