@@ -194,3 +194,8 @@ pub fn Game.after(self, step: Step) -> Game {
   _ = changed.play(step)
   changed
 }
+
+pub spec fn replayed(start: Game, steps: [Step]) -> Game {
+  last = steps.last() else return start
+  replayed(start, steps[..steps.size - 1]).after(last)
+}

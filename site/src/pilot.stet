@@ -1,7 +1,7 @@
 // The harbor pilot, who gives hints and tries out each deal. The pilot goes by the cards that are
 // face up and the tide table, and never looks at the stock.
 import ./fleet { fleet_size }
-import ./game { Game, Step }
+import ./game { Game, Step, replayed }
 import ./hazards { shared_slack, swinging_room }
 import ./tableau { Move, Tableau }
 import ./tides { last_hour }
@@ -36,8 +36,12 @@ pub fn advice(game: Game) -> Step? {
 
 // Returns the steps that win if every piece of advice is taken, or none if that doesn't win.
 pub fn passage(take game: Game) -> List<Step>? {
+  claim if result is some(found) { replayed(old game, found).is_won() }
+
   var steps = List<Step>()
   while advice(game) is some(step) {
+    invariant identical(game, replayed(old game, steps))
+
     if not game.play(step) { panic("the pilot advised a step that isn't allowed") }
     steps.push(step)
   }

@@ -1,7 +1,7 @@
 // A deal and the steps taken in it. That's all that the page keeps of a game. The position is found
 // by playing the steps again, so nothing can reach one that the rules don't allow.
 import json { Json }
-import ./game { Game, Step }
+import ./game { Game, Step, is_moored, replayed }
 import ./hazards
 import ./pilot
 import ./tides { Tides }
@@ -16,6 +16,15 @@ pub data Deal is Json { tides: Tides, number: DealNumber, seed: Int }
 // Shuffles until the fleet starts out safe and the pilot can win. That's over a third of shuffles
 // on the hardest tides.
 pub fn deal(tides: Tides, number: DealNumber) -> Deal {
+  claim result.tides == tides and result.number == number
+
+  // No two numbers get the same seed.
+  claim result.seed % deal_count == number
+
+  // The fleet starts out safe, and there's a way to win.
+  claim is_moored(Game(tides, result.seed).tableau, tides.drop(0))
+  claim any steps: List<Step> { replayed(Game(tides, result.seed), steps).is_won() }
+
   var seed: Int = number
   while not is_fair(Game(tides, seed)) { seed += deal_count }
   Deal { tides, number, seed }
@@ -26,11 +35,6 @@ fn is_fair(game: Game) -> Bool {
 }
 
 pub data Voyage is Json { deal: Deal, steps: List<Step> = [] }
-
-spec fn replayed(start: Game, steps: [Step]) -> Game {
-  last = steps.last() else return start
-  replayed(start, steps[..steps.size - 1]).after(last)
-}
 
 pub fn Voyage.game(self) -> Game {
   claim identical(result, replayed(Game(@deal.tides, @deal.seed), @steps))
