@@ -189,6 +189,8 @@ pub fn Game.play(edit self, step: Step) -> Bool {
   }
 }
 
+pub fn Game.as_seen(self) -> Game { Game { ..self, tableau: @tableau.as_seen() } }
+
 pub fn Game.after(self, step: Step) -> Game {
   var changed = copy self
   _ = changed.play(step)

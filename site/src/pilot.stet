@@ -1,5 +1,5 @@
 // The harbor pilot, who gives hints and tries out each deal. The pilot goes by the cards that are
-// face up and the tide table, and never looks at the stock.
+// face up and the tide table. Its search is given the stock sorted, so it can't learn the order.
 import ./fleet { fleet_size }
 import ./game { Game, Step, replayed }
 import ./hazards { shared_slack, swinging_room }
@@ -21,6 +21,20 @@ type Plan { moves: List<Move>, outcome: Tableau, cost: Int }
 // way to clear the warning. The search isn't exhaustive, so there may still be one.
 pub fn plan(game: Game) -> List<Move>? {
   if game.is_over() { return none }
+  safe_plan(game.as_seen())
+}
+
+// Two games that look the same get the same advice, whatever the order of their stocks.
+pub proof fn stock_is_unseen(a: Game, b: Game) {
+  require a.tides == b.tides and a.moves_left == b.moves_left and a.mishaps == b.mishaps
+  require identical(a.tableau.ropes, b.tableau.ropes) and identical(a.tableau.coil, b.tableau.coil)
+  claim plan(a) == plan(b)
+  claim advice(a) == advice(b)
+
+  tableau.order_is_hidden(a.tableau, b.tableau)
+}
+
+fn safe_plan(game: Game) -> List<Move>? {
   for width in [quick_look, long_look] {
     found = search(game, width)
     if found.cost < unsafe_cost { return found.moves }

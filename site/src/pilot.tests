@@ -40,3 +40,23 @@ test "the pilot plays as it always has, step for step" {
 
 // A small change to these shows in too few games for a sample to find.
 expect quick_look == 16 and long_look == 200 and trouble_costs == [10_000, 4, 2]
+
+test "in any position, the search ignores the stock, and a plan is legal and clears the warning" (
+  tides: Tides,
+  seed: u16,
+  choices: [u8; 24],
+) {
+  var game = Game(tides, seed)
+  for choice in choices {
+    strays = game.tableau.moves()
+    if choice % 3 == 1 and not strays.is_empty() {
+      expect game.shift(strays[Int(choice) % strays.size])
+    }
+
+    (sighted, blind) = (search(game, quick_look), search(game.as_seen(), quick_look))
+    expect sighted.moves == blind.moves and sighted.cost == blind.cost
+    moves = plan(game) else return
+    for move in moves { expect game.shift(move) }
+    expect game.warning().is_empty() and game.draw()
+  }
+}

@@ -216,3 +216,16 @@ pub fn Tableau.draw(edit self) {
   card = @stock.remove(@stock.size - 1)
   @coil.push(card)
 }
+
+// All that a player can tell: the face-up piles, and which cards are still to come, but not when.
+pub fn Tableau.as_seen(self) -> Tableau {
+  claim identical(result.ropes, @ropes) and identical(result.coil, @coil)
+  claim is_permutation(result.stock, @stock)
+
+  Tableau { ..self, stock: @stock.sorted_by(card => card.id) }
+}
+
+pub proof fn order_is_hidden(a: Tableau, b: Tableau) {
+  require identical(a.ropes, b.ropes) and identical(a.coil, b.coil)
+  claim identical(a.as_seen(), b.as_seen())
+}
