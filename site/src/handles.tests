@@ -1,5 +1,8 @@
+import json
 import test_tabs { css, open_tab }
-import ./helpers { dealt_lengths, lengths, prompt_shown, shift, warnings }
+import ./helpers { boat_names, dealt_lengths, lengths, prompt_shown, shift, warnings }
+import ./recorded { save }
+import ./voyage { Voyage }
 
 with test_tabs
 
@@ -73,4 +76,27 @@ test "a fifth move is refused, and Undo gives the moves back" {
   expect lengths(tab) == "16 12 7 10 12 6" and tab.is_visible("1 move left this hour")
   for _ in 0..3 { tab.click("Undo") }
   expect lengths(tab) == dealt_lengths and tab.is_disabled("Undo")
+}
+
+// Curlew ends in a run of five here, and Fulmar's bollard is bare.
+test "each card lights just the ends that the rules allow it" {
+  set_time_limit(2m)
+  saved = save(:neap, "o6C - o6D - - A4D D1C F0E")
+  position = json.decode<Voyage>(saved).game().tableau
+  tab = open_tab("/")
+  tab.store(:local, "voyage", saved)
+  for pile in piles {
+    for start, card in position.cards(pile) {
+      grip = Grip { pile, start }
+      tab.click(css("#card-{card.id}"))
+      lifted = if position.can_lift(grip) { position.cards(pile).size - start } else { 0 }
+      expect tab.count(css(".held")) == lifted
+      for at, to in piles {
+        is_lit = tab.is_visible("Put on {boat_names.get(at) else "the coil"}")
+        expect is_lit == position.allows(Move { grip, to })
+      }
+
+      tab.press("escape")
+    }
+  }
 }

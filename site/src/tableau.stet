@@ -121,8 +121,14 @@ pub fn Tableau.allows(self, move: Move) -> Bool {
 
 // Lists the grips that can be lifted from a pile, from its last card upward.
 pub fn Tableau.grips(self, pile: Pile) -> List<Grip> {
+  claim every grip: Grip { result.has(grip) == (grip.pile == pile and @is_free(grip)) }
+
   var grips = List<Grip>()
   for start in reverse 0..@cards(pile).size {
+    invariant every grip: Grip {
+      grips.has(grip) == (grip.pile == pile and start <= grip.start and @is_free(grip))
+    }
+
     if not @can_lift(Grip { pile, start }) { break }
     grips.push(Grip { pile, start })
   }
