@@ -58,7 +58,12 @@ pub fn reach(pile: Pile) {
 pub fn put_on(to: Pile) {
   grip = @held else return
   move = Move { grip, to }
-  if not play(:shift(move)) and to != grip.pile { @remark = words.mismatch(@game.tableau, move) }
+  if @game.tableau.allows(move) {
+    _ = play(:shift(move))
+  } else {
+    let_go()
+    if to != grip.pile { @remark = words.mismatch(@game.tableau, move) }
+  }
 }
 
 pub fn draw() {
@@ -70,7 +75,10 @@ pub fn draw() {
 
 pub fn undo() {
   let_go()
-  @saved.change(it => it.undo())
+
+  // If another tab has played on unnoticed, its step isn't the one that the player meant.
+  seen = copy @current
+  @saved.change(it => if it == seen { it.undo() })
 }
 
 pub fn begin(take deal: Deal) {

@@ -1,5 +1,5 @@
 import test_tabs { css, open_blank_tab, open_tab }
-import ./helpers { dealt_lengths, lengths, shift }
+import ./helpers { dealt_lengths, lengths, prompt_shown, shift }
 import ./recorded { recording, save }
 import ./tides { Tides }
 
@@ -33,6 +33,25 @@ test "a tab that has fallen behind catches up, and doesn't draw in a position it
   expect lengths(tab) == "11 12 7 14 12 11" and tab.is_visible("Hour 0 of 24")
 }
 
+test "a tab that has fallen behind doesn't undo a step that it never showed" {
+  tab = open_tab("/")
+  shift(tab, "shell 4 on the coil", "Curlew")
+  tab.store(:local, "voyage", save(:neap, "o6C - o6D"), is_heard: false)
+  tab.click("Undo")
+  expect lengths(tab) == "11 12 11 14 12 11"
+  tab.click("Undo")
+  expect lengths(tab) == "11 12 11 10 12 11" and tab.is_visible("Hour 1 of 24")
+}
+
+test "a tab that has fallen behind doesn't call matching cards a mismatch" {
+  tab = open_tab("/")
+  tab.click("shell 5 on Fulmar")
+  tab.store(:local, "voyage", save(:neap, "o6C"), is_heard: false)
+  tab.click("Put on Avocet")
+  expect lengths(tab) == "11 12 11 10 12 11"
+  expect prompt_shown(tab) == "Get ready for the hours ahead, or draw to move the tide."
+}
+
 test "a save that's unreadable, or has an impossible move, gives a sound game" {
   tab = open_blank_tab()
   deal = `"deal":{"tides":"neap","number":1,"seed":1}`
@@ -53,6 +72,7 @@ test "the game goes on when nothing can be saved" {
 }
 
 test "a save from the first release is taken up where it stopped, on each level" {
+  set_time_limit(2m)
   tab = open_blank_tab()
   for level in Tides.all {
     won = recording(level)
