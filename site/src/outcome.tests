@@ -1,5 +1,6 @@
 import test_tabs { css, open_tab, wait }
 import ./helpers { dealt_lengths, lengths, shift, warnings }
+import ./recorded { recording, save }
 
 with test_tabs
 
@@ -27,4 +28,15 @@ test "boats that collide are drawn hull to hull, and the deal can be started ove
   expect hulls[0].overlaps(hulls[1]) and not hulls[2].overlaps(hulls[3])
   tab.click("Start over")
   expect lengths(tab) == dealt_lengths and tab.is_visible("Hour 0 of 24")
+}
+
+test "the last draw can lose too, and then no win is logged" {
+  steps = recording(:neap).steps
+  tab = open_tab("/")
+  tab.store(:local, "voyage", save(:neap, steps[..steps.size - 1]))
+  shift(tab, "anchor 6 on Curlew", "Eider")
+  tab.click("Draw anyway")
+  expect tab.texts(css("#outcome h2")) == ["Trouble in hour 24"]
+  tab.click("New game")
+  expect tab.texts(css(".record")) == ["Not won yet", "Not won yet", "Not won yet"]
 }
