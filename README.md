@@ -2,7 +2,7 @@
 
 A patience game in which the columns are mooring ropes. Six boats hang from the quay on cards, and each card is drawn as long as its value. Every draw moves the tide by an hour. Pay out rope as the water falls, take it in as the water rises, and bring the fleet through two tides.
 
-Click a bright card and then a lit end, or drag it there. **How to play** has the rules and the keys. There are three levels, numbered and daily deals, hints, and an Undo that goes back to the deal. The browser keeps your game and your wins.
+Click a bright card and then a lit end, or drag it there. **How to play** has the rules and the keys. There are three levels, numbered and daily deals, hints, and an Undo that goes back to the deal. The browser keeps your game and your wins. Tabs share the game, and one that has missed another's play catches up in place of your next move, draw or Undo.
 
     stet run --watch    # serves the page, and prints its address
     stet prove          # proves the claims
@@ -27,20 +27,31 @@ The coil and the limit on moves are additions to SPEC.md. Without the coil, rope
 These hold for every shuffle and every sequence of steps.
 
 - **Every card is in exactly one place:** a rope, the coil or the stock.
-- **A rope's length is the sum of its cards.** No length is stored, so that's also how it's defined.
+- **A rope's length is the sum of its cards.** No length is stored, so that's also how it's defined. The length that's foretold for a move is the one that it gives.
 - **The harbor warning names every boat that would snap or collide at the next step,** and no other, each for the right reason. If you draw, just what it said happens.
-- A draw that doesn't lose leaves every rope reaching the water, and no neighbors with over 10 fathoms of slack between them.
-- A move never puts a card on one that it doesn't match. It keeps its run in order, leaves the other piles alone, and uses one of the hour's moves. A refused move changes nothing.
-- A draw moves the tide on by one hour, and leaves the ropes as they were.
+- A move or a draw is accepted if the rules above allow it, and not otherwise. So only a run, or the coil's top card, can be lifted. A refused step changes nothing.
+- A move never puts a card on one that it doesn't match. It keeps its run in order, leaves the other piles alone, and uses one of the hour's moves.
+- A draw puts the stock's top card on the coil, moves the tide on by one hour, restores the moves, and leaves the ropes as they were.
+- A draw that doesn't lose leaves every rope reaching the water, and no neighbors with over 10 fathoms of slack between them. A win takes 24 such draws, and no game is lost with the whole fleet safe.
+- A game's position is its steps played from the deal, and Undo brings back the very position that the last one was taken in.
+- The stock's order can't sway the pilot: two games that look the same get the same advice.
+- Logging a win counts its deal once, keeps its fewest moves, and loses no other win.
+
+The proofs stop at the plain functions. They don't cover which of those a click calls, the browser's storage, or what's drawn. They take the cards' suits and values, the tide tables and each level's moves an hour as given. Taking a step in a position is proved never to panic, but the rest is about calls that return, so it doesn't say that dealing or a hint always finishes.
+
+## What's checked as it runs
+
+That **every deal can be won** is checked on each deal: the pilot plays the shuffle through, and one that it loses is passed over. It's proved that a shuffle which passes starts out safe and has a way to win. That one is always found is only tested.
+
+A save's steps are checked as they're replayed, and one that isn't allowed is skipped. Its seed is trusted, so a save that's edited by hand may not be winnable.
 
 ## What's only tested
 
-- The pack's suits and values, the tide tables, that every move which the rules allow is accepted, and that the coil gives up only its top card.
-- All that the page says and draws, including the warning's words. One test plays a whole game, and at each step works out the lengths and the warning from the cards on the screen.
-- Clicks, drags, touch, keys, Undo, saving, two tabs at once, and the count of wins.
-- The pilot, who gives the hints without looking at the stock. Its search isn't exhaustive, so it can miss a way out.
-
-That **every deal can be won** is checked on each deal: the pilot plays the shuffle through, and one that it loses is passed over. That this search always ends is only tested.
+- The pack's suits and values, every hour of the tide tables, and each level's moves an hour.
+- All that the page says and draws. In a position at each hour of each level, a test reads the cards off the screen, and works out the lengths, the warning and the placard from them. Another has eight hazards at once, which is the most there can be, and another plays a whole game.
+- Clicks, drags, touch, keys, the Undo button, saving, two tabs at once, when a win is logged, and the counts of moves and wins that are shown.
+- That a deal's number gives the cards that it always has, for 42 numbers on each level, and that a win saved on each level still replays.
+- That the pilot's plans are legal, and clear the warning. Its search isn't exhaustive, so it can miss a way out.
 
 ## The code
 
@@ -54,6 +65,6 @@ It's all in site/src, with each file's tests and styles beside it.
 | The picture | harbor, sky, town, quay, forecast, boats, bunting, card_face, handles |
 | Panels and dialogs | app, helm, warning, tide_chart, outcome, new_game, help |
 
-A game is saved as its seed and its steps, so a change to the dealing or the tide tables changes saved games. A change to the pilot can change which shuffle a deal's number gives.
+A game is saved as its seed and its steps, so a change to the dealing or the tide tables changes saved games. A change to the pilot can change which shuffle a deal's number gives. recorded.tests holds what the first release did, so that such a change fails a test. To give better hints, keep the present pilot for dealing.
 
 The page uses Stet's look, icons, dialog and shortcuts, and the `dragging` helper of extra/sortable. It leaves extra/sortable's lists, which move one row to any position, where this game moves a run to an end. It leaves extra/undo, since the saved steps already give an Undo that outlasts a reload, and toasts, since a hint has to stay up for as long as its card is held.
