@@ -52,6 +52,25 @@ test "a tab that has fallen behind doesn't call matching cards a mismatch" {
   expect prompt_shown(tab) == "Get ready for the hours ahead, or draw to move the tide."
 }
 
+test "a tab that has fallen behind doesn't start over a game that it never showed" {
+  tab = open_tab("/")
+  tab.click("Draw anyway")
+  tab.store(:local, "voyage", save(:neap, "o6C - o6D - - -"), is_heard: false)
+  tab.click("Start over")
+  expect lengths(tab) == "11 12 11 14 12 11" and tab.is_visible("Hour 4 of 24")
+}
+
+test "a tab that has fallen behind warns of the game that a deal would end, and then deals" {
+  tab = open_tab("/")
+  tab.store(:local, "voyage", save(:neap, "o6C - o6D - - -"), is_heard: false)
+  tab.click("New game")
+  tab.type("Deal number", "2")
+  tab.click("Deal")
+  expect tab.is_visible("Dealing ends the game that you're playing.")
+  tab.click("Deal")
+  expect tab.is_visible("Neap tides, deal 2") and tab.is_visible("Hour 0 of 24")
+}
+
 test "a save that's unreadable, or has an impossible move, gives a sound game" {
   tab = open_blank_tab()
   deal = `"deal":{"tides":"neap","number":1,"seed":1}`
