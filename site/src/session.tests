@@ -71,6 +71,26 @@ test "a tab that has fallen behind warns of the game that a deal would end, and 
   expect tab.is_visible("Neap tides, deal 2") and tab.is_visible("Hour 0 of 24")
 }
 
+// The buttons are read off the page, so that one which is added later is tried too.
+test "no button in a tab that has fallen behind writes over the game that it missed" {
+  set_time_limit(3m)
+  shown = each("", "o6C -", "-", recording(:neap).steps[..])
+  missed = save(:spring, "E1C o6E o5B -")
+  buttons = "button:enabled:not([id^=card-])"
+  tab = open_tab("/")
+  tab.store(:local, "voyage", save(:neap, shown))
+  labels = tab.texts(css(buttons))
+  expect labels.has("New game")
+  for label in labels {
+    tab.store(:local, "voyage", save(:neap, shown))
+    tab.store(:local, "voyage", missed, is_heard: false)
+    tab.click(css(buttons, text: label))
+    if tab.count(css("dialog")) > 0 { tab.click(css("dialog .primary")) }
+    expect (label, tab.stored(:local, "voyage")) == (label, some(missed))
+    tab.press("escape")
+  }
+}
+
 test "a save that's unreadable, or has an impossible move, gives a sound game" {
   tab = open_blank_tab()
   deal = `"deal":{"tides":"neap","number":1,"seed":1}`
