@@ -24,7 +24,9 @@ pub view NewGame(on.close) {
 
   fn deal() {
     chosen = @number else return
-    session.begin(voyage.deal(@level, chosen))
+
+    // A tab that had to catch up keeps the dialog open, which warns if a game is under way.
+    if not session.begin(voyage.deal(@level, chosen)) { return }
     on.close()
 
     // On a phone, the button that opens this dialog is a long way below the cards.

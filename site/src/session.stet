@@ -74,17 +74,13 @@ pub fn draw() {
 }
 
 pub fn undo() {
-  let_go()
-
-  // If another tab has played on unnoticed, its step isn't the one that the player meant.
-  seen = copy @current
-  @saved.change(it => if it == seen { it.undo() })
+  var earlier = copy @current
+  earlier.undo()
+  _ = change_to(earlier)
 }
 
-pub fn begin(take deal: Deal) {
-  let_go()
-  @saved.set(Voyage { deal })
-}
+// Returns false if this tab had to catch up instead.
+pub fn begin(take deal: Deal) -> Bool { change_to(Voyage { deal }) }
 
 // The pilot hands the player the cards to move, and leaves the move to them.
 pub fn ask_pilot() {
@@ -99,9 +95,19 @@ pub fn ask_pilot() {
 }
 
 fn play(step: Step) -> Bool {
-  let_go()
+  var later = copy @current
+  is_allowed = later.play(step)
+  change_to(later) and is_allowed
+}
 
-  // If another tab has played on unnoticed, this step was meant for a position that has gone.
+// Every change to the game comes through here. If another tab has played on unnoticed, the change
+// was meant for a game that has gone, so this tab just catches up, and the result is false.
+fn change_to(changed: Voyage) -> Bool {
+  let_go()
   seen = copy @current
-  @saved.change(it => it == seen and it.play(step))
+  @saved.change(it => {
+    if it != seen { return false }
+    it = changed
+    true
+  })
 }
