@@ -85,3 +85,22 @@ test "a hint stays on show while its card is dragged" {
   carry(tab, "shell 4 on the coil", bittern_x, water_y)
   expect tab.texts(css(".destination:not(.faint)")) == ["makes 11"]
 }
+
+test "Undo between a press and its drag doesn't add a card to the drag" {
+  tab = open_tab("/")
+  shift(tab, "shell 5 on Fulmar", "Avocet")
+  tab.hover("shell 6 on Fulmar")
+  tab.pointer_down()
+  tab.press("u")
+  tab.point_at(css("#harbor"), curlew_x, water_y)
+  tab.pointer_up()
+  expect is_as_dealt(tab)
+}
+
+test "a card that's lifted by Enter during a drag isn't dropped in place of the dragged run" {
+  tab = open_tab("/")
+  carry(tab, "shell 6 + shell 5 on Fulmar", curlew_x, water_y)
+  for key in ["tab", "enter"] { tab.press(key) }
+  tab.pointer_up()
+  expect lengths(tab) == dealt_lengths and tab.texts(css(".held")) == ["5"]
+}
