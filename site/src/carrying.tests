@@ -1,5 +1,8 @@
+import random
 import test_tabs { BrowserTab, css, open_tab, wait }
-import ./helpers { dealt_lengths, lengths, prompt_shown, shift }
+import ./helpers { dealt_lengths, lengths, number, prompt_shown, shift }
+import ./keys
+import ./recorded { save }
 
 with test_tabs
 
@@ -103,4 +106,43 @@ test "a card that's lifted by Enter during a drag isn't dropped in place of the 
   for key in ["tab", "enter"] { tab.press(key) }
   tab.pointer_up()
   expect lengths(tab) == dealt_lengths and tab.texts(css(".held")) == ["5"]
+}
+
+// Presses a shortcut or a nearby button, or plays in another tab, or does nothing.
+fn interrupt(tab: BrowserTab, edit rng: random.Rng) {
+  match rng.below(6) {
+    0 | 1 => tab.press(keys.commands[rng.below(keys.commands.size)].keys)
+    2 => for key in ["shift+tab", "enter"] { tab.press(key) }
+    3 => tab.store(:local, "voyage", save(:neap, "o6F"))
+    else => return
+  }
+}
+
+test "whatever interrupts it, a drag moves just the card that was pressed, or nothing" {
+  set_time_limit(3m)
+  tab = open_tab("/")
+  tab.set_reduced_motion(true)
+  var rng = random.new(1)
+  var drop_count = 0
+  for _ in 0..24 {
+    tab.store(:local, "voyage", save(:neap, "F1A"))
+    tab.press("escape")
+    tab.hover("shell 6 on Fulmar")
+    tab.pointer_down()
+    interrupt(tab, edit rng)
+    tab.point_at(css("#harbor"), curlew_x, water_y)
+    interrupt(tab, edit rng)
+    var expected = tab.texts(css(".nameplate tspan")).map(number)
+    if tab.count(css(".dragged")) > 0 {
+      expect tab.texts(css(".dragged")) == ["6"] and tab.count(css(".dragged.suit-shell")) == 1
+      expected[2] += 6
+      expected[5] -= 6
+      drop_count += 1
+    }
+
+    tab.pointer_up()
+    expect tab.texts(css(".nameplate tspan")).map(number) == expected
+  }
+
+  expect 0 < drop_count < 24
 }
