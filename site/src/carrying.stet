@@ -1,18 +1,22 @@
 // Dragging is another way to lift cards and put them down.
 import page
 import extra/sortable/dragging { Point }
+import ./game { Game }
 import ./layout { Layout }
 import ./session
 import ./tableau { Grip }
 
-var pressed_at = Point { x: 0.0, y: 0.0 }
+// A grip names a place, so it only means the cards that were pressed while the game is as it was.
+data Press { game: Game, grip: Grip, at: Point }
 
-live drag =
-  dragging.drag<Grip>(on.lift: session.lift(value), on.drop: drop(), on.cancel: session.let_go())
+var press: Press? = none
+
+live drag = dragging.drag<Grip>(on.lift: lift(value), on.drop: drop(), on.cancel: session.let_go())
+live holds_pressed_cards = @press?.game == session.game and @press?.grip == session.held
 
 // How far the held cards have been dragged from their place.
-pub live offset: Point? = if @drag.is_lifted {
-  Point { x: @drag.pointer.x - @pressed_at.x, y: @drag.pointer.y - @pressed_at.y }
+pub live offset: Point? = if @drag.is_lifted and @holds_pressed_cards and @press is some(press) {
+  Point { x: @drag.pointer.x - press.at.x, y: @drag.pointer.y - press.at.y }
 } else {
   none
 }
@@ -20,13 +24,17 @@ pub live offset: Point? = if @drag.is_lifted {
 pub fn begin(grip: Grip, event: PointerEvent) {
   // The whole card counts as a handle, so a finger needn't rest on it first.
   if @drag.begin(grip, event.handle, on_handle: true) {
-    @pressed_at = Point { x: event.client_x, y: event.client_y }
+    @press = Press { game: session.game, grip, at: Point { x: event.client_x, y: event.client_y } }
   }
+}
+
+fn lift(grip: Grip) {
+  if @press?.game == session.game { session.lift(grip) }
 }
 
 fn drop() {
   // If the cards couldn't be lifted, the reason stays on show.
-  if session.held is none { return }
+  if not @holds_pressed_cards { return }
   harbor = page.rect("#harbor") else return
   scene = Layout(harbor.width, harbor.height, session.game.tableau.lengths())
   if scene.pile_at(@drag.pointer.x - harbor.x, @drag.pointer.y - harbor.y) is some(pile) {

@@ -27,7 +27,7 @@ pub fn press(event: KeyEvent) {
   if event.repeat { return }
   order = @listener.press(event, commands) else return
 
-  // A key could swap the cards that are being dragged for others.
+  // A stray key mustn't take away the cards that are being dragged.
   if carrying.offset is not none and order != :let_go { return }
   match order {
     :reach(pile) => session.reach(pile)
