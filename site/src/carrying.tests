@@ -1,6 +1,6 @@
 import random
 import test_tabs { BrowserTab, css, open_tab, wait }
-import ./helpers { dealt_lengths, lengths, number, prompt_shown, shift }
+import ./helpers { dealt_lengths, is_near, lengths, number, prompt_shown, shift }
 import ./keys
 import ./recorded { save }
 
@@ -106,6 +106,17 @@ test "a card that's lifted by Enter during a drag isn't dropped in place of the 
   for key in ["tab", "enter"] { tab.press(key) }
   tab.pointer_up()
   expect lengths(tab) == dealt_lengths and tab.texts(css(".held")) == ["5"]
+}
+
+test "a dragged card stays under the pointer when the page is scrolled" {
+  tab = open_tab("/")
+  tab.resize(800, 600)
+  wait(1s)
+  carry(tab, "shell 5 on Fulmar", 350.0, 300.0)
+  before = tab.bounding_box(css(".dragged"))
+  tab.scroll_by(css("#harbor"), 0.0, 100.0)
+  tab.point_at(css("#harbor"), 350.0, 400.0)
+  expect is_near(tab.bounding_box(css(".dragged")).y, before.y)
 }
 
 // Presses a shortcut or a nearby button, or plays in another tab, or does nothing.
