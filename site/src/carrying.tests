@@ -119,6 +119,28 @@ test "a dragged card stays under the pointer when the page is scrolled" {
   expect is_near(tab.bounding_box(css(".dragged")).y, before.y)
 }
 
+test "a dragged card is drawn where it would land, however the page scrolls before and during" {
+  set_time_limit(2m)
+  (width, height) = each((800, 500), (1000, 400))
+  tab = open_tab("/")
+  tab.set_reduced_motion(true)
+  tab.resize(width, height)
+  tab.scroll_by(css("#harbor"), 0.0, 30.0)
+  tab.hover("shell 4 on the coil")
+  tab.pointer_down()
+  var rng = random.new(width)
+  for _ in 0..8 {
+    tab.scroll_by(css("#harbor"), 0.0, F64(rng.below(100) - 50))
+    (x, y) = (F64(rng.below(600)), F64(200 + rng.below(150)))
+    tab.point_at(css("#harbor"), x, y)
+    (harbor, card) = (tab.bounding_box(css("#harbor")), tab.bounding_box(css(".dragged")))
+
+    // A held card is nudged 3 pixels right and 7 down.
+    expect is_near(card.x + card.width / 2.0, harbor.x + x + 3.0)
+    expect is_near(card.y + card.height / 2.0, harbor.y + y + 7.0)
+  }
+}
+
 // Presses a shortcut or a nearby button, or plays in another tab, or does nothing.
 fn interrupt(tab: BrowserTab, edit rng: random.Rng) {
   match rng.below(6) {
