@@ -1,5 +1,6 @@
 import test_tabs { css, open_tab }
 import ./helpers { dealt_lengths, lengths, prompt_shown, shift }
+import ./recorded { save }
 
 with test_tabs
 
@@ -31,4 +32,18 @@ test "the pilot owns up to being stuck" {
 
   tab.click("Hint")
   expect prompt_shown(tab).starts_with("The pilot sees no way")
+}
+
+test "hints clear a warning even if things have to get worse first" {
+  tab = open_tab("/")
+  for saved in [save(:neap, "C1F B3C -"), save(:middling, "F1C B2F E2D - -")] {
+    tab.store(:local, "voyage", saved)
+    for _ in 0..4 {
+      tab.click("Hint")
+      expect prompt_shown(tab).starts_with("The pilot would move")
+      tab.click(css(".destination:not(.faint)"))
+    }
+
+    expect tab.is_visible("No harbor warning")
+  }
 }
