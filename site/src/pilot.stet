@@ -5,6 +5,7 @@ import ./game { Game, Step, replayed }
 import ./hazards { shared_slack, swinging_room }
 import ./tableau { Move, Tableau }
 import ./tides { last_hour }
+import ./way_out
 
 // How many of the most promising plans are followed up after each move. The pilot only takes a long
 // look when a quick one finds nothing safe.
@@ -24,11 +25,22 @@ pub fn plan(game: Game) -> List<Move>? {
   safe_plan(game.as_seen())
 }
 
+// The moves that a player who asks is told of.
+pub fn hint(game: Game) -> List<Move>? {
+  // Nobody is told to turn back while the hour's moves could still clear the warning.
+  claim if result is none and not game.is_over() {
+    not way_out.exists(game.tableau.as_seen(), game.tides.drop(game.hour() + 1), game.moves_left)
+  }
+
+  plan(game)
+}
+
 // Two games that look the same get the same advice, whatever the order of their stocks.
 pub proof fn stock_is_unseen(a: Game, b: Game) {
   require a.tides == b.tides and a.moves_left == b.moves_left and a.mishaps == b.mishaps
   require identical(a.tableau.ropes, b.tableau.ropes) and identical(a.tableau.coil, b.tableau.coil)
   claim plan(a) == plan(b)
+  claim hint(a) == hint(b)
   claim advice(a) == advice(b)
 
   tableau.order_is_hidden(a.tableau, b.tableau)

@@ -86,7 +86,7 @@ pub fn begin(take deal: Deal) -> Bool { change_to(Voyage { deal }) }
 pub fn ask_pilot() {
   if @game.is_over() { return }
   let_go()
-  plan = pilot.plan(@game)
+  plan = pilot.hint(@game)
   @remark = words.advice(@game.tableau, plan)
   if plan is some([move, ..]) {
     @held = move.grip
