@@ -34,6 +34,7 @@ These hold for every shuffle and every sequence of steps.
 - A draw puts the stock's top card on the coil, moves the tide on by one hour, restores the moves, and leaves the ropes as they were.
 - A draw that doesn't lose leaves every rope reaching the water, and no neighbors with over 10 fathoms of slack between them. A win takes 24 such draws, and no game is lost with the whole fleet safe.
 - A game's position is its steps played from the deal, and Undo brings back the very position that the last one was taken in.
+- Hint only says that it sees no way when no legal moves within the hour would clear the warning.
 - The stock's order can't sway the pilot: two games that look the same get the same advice.
 - Logging a win counts its deal once, keeps its fewest moves, and loses no other win.
 
@@ -51,7 +52,7 @@ A save's steps are checked as they're replayed, and one that isn't allowed is sk
 - All that the page says and draws. In a position at each hour of each level, a test reads the cards off the screen, and works out the lengths, the warning and the placard from them. Another has eight hazards at once, which is the most there can be, and another plays a whole game.
 - Clicks, drags, touch, keys, the Undo button, saving, two tabs at once, when a win is logged, and the counts of moves and wins that are shown.
 - That a deal's number gives the cards that it always has, for 42 numbers on each level, and that a win saved on each level still replays.
-- That the pilot's plans are legal, and clear the warning. Its search isn't exhaustive, so it can miss a way out.
+- That a hint's moves are legal, and clear the warning. A hint gets you through the next draw, but once you've left the pilot's course, it may lead to a loss later.
 
 ## The code
 
@@ -60,11 +61,11 @@ It's all in site/src, with each file's tests and styles beside it.
 | Part | Files |
 |-|-|
 | The rules | cards, fleet, tableau, tides, hazards, game |
-| Other plain functions | pilot, voyage, logbook, layout, words |
+| Other plain functions | pilot, way_out, voyage, logbook, layout, words |
 | State and input | session, carrying, keys |
 | The picture | harbor, sky, town, quay, forecast, boats, bunting, card_face, handles |
 | Panels and dialogs | app, helm, warning, tide_chart, outcome, new_game, help |
 
-A game is saved as its seed and its steps, so a change to the dealing or the tide tables changes saved games. A change to the pilot can change which shuffle a deal's number gives. recorded.tests holds what the first release did, so that such a change fails a test. To give better hints, keep the present pilot for dealing.
+A game is saved as its seed and its steps, so a change to the dealing or the tide tables changes saved games. A change to the pilot can change which shuffle a deal's number gives. recorded.tests holds what the first release did, so that such a change fails a test. To give better hints, change `pilot.hint`, which dealing doesn't use.
 
 The page uses Stet's look, icons, dialog and shortcuts, and the `dragging` helper of extra/sortable. It leaves extra/sortable's lists, which move one row to any position, where this game moves a run to an end. It leaves extra/undo, since the saved steps already give an Undo that outlasts a reload, and toasts, since a hint has to stay up for as long as its card is held.

@@ -32,7 +32,8 @@ pub fn hint(game: Game) -> List<Move>? {
     not way_out.exists(game.tableau.as_seen(), game.tides.drop(game.hour() + 1), game.moves_left)
   }
 
-  plan(game)
+  if game.is_over() { return none }
+  plan(game) else way_out.find(game.tableau.as_seen(), game.next_drop(), game.moves_left)
 }
 
 // Two games that look the same get the same advice, whatever the order of their stocks.

@@ -31,7 +31,7 @@ test "the pilot's passage wins with its twenty-fourth draw" {
 }
 
 // A number gives the first shuffle that the pilot wins, so any change in how it plays changes some
-// deals, though perhaps none of the first forty. To give better hints, keep this pilot for dealing.
+// deals, though perhaps none of the first forty. To give better hints, change `hint` alone.
 test "the pilot plays as it always has, step for step" {
   tides = each(Tides.neap, Tides.middling, Tides.spring)
   passages = List.filled_by(40, seed => passage(Game(tides, seed)) else [])
@@ -41,11 +41,12 @@ test "the pilot plays as it always has, step for step" {
 // A small change to these shows in too few games for a sample to find.
 expect quick_look == 16 and long_look == 200 and trouble_costs == [10_000, 4, 2]
 
-test "in any position, the search ignores the stock, and a plan is legal and clears the warning" (
+test "in any position, the search ignores the stock, and a hint is legal and clears the warning" (
   tides: Tides,
   seed: u16,
   choices: [u8; 24],
 ) {
+  set_time_limit(2m)
   var game = Game(tides, seed)
   for choice in choices {
     strays = game.tableau.moves()
@@ -55,7 +56,7 @@ test "in any position, the search ignores the stock, and a plan is legal and cle
 
     (sighted, blind) = (search(game, quick_look), search(game.as_seen(), quick_look))
     expect sighted.moves == blind.moves and sighted.cost == blind.cost
-    moves = plan(game) else return
+    moves = hint(game) else return
     for move in moves { expect game.shift(move) }
     expect game.warning().is_empty() and game.draw()
   }

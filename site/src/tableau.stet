@@ -25,6 +25,7 @@ pub type Tableau {
   pub readonly stock: List<Card>,
 }
   claim @ropes.size == fleet_size and @stock.size <= stock_size
+  claim @ropes.sum(rope => rope.size) + @coil.size + @stock.size == cards.pack_size
   // Every card is in exactly one place.
   claim every card: Card {
     @ropes.sum(rope => rope.count_of(card)) + @coil.count_of(card) + @stock.count_of(card) == 1
@@ -137,12 +138,27 @@ pub fn Tableau.grips(self, pile: Pile) -> List<Grip> {
 }
 
 pub fn Tableau.destinations(self, grip: Grip) -> List<Pile> {
+  claim every to: Pile { result.has(to) == @is_legal(Move { grip, to }) }
+
   piles.filter(to => @allows(Move { grip, to }))
 }
 
 pub fn Tableau.moves(self) -> List<Move> {
+  claim every move: Move { result.has(move) == @is_legal(move) }
+
   grips = piles.flat_map(pile => @grips(pile))
-  grips.flat_map(grip => @destinations(grip).map(to => Move { grip, to }))
+  prove every pile: Pile { piles.has(pile) }
+  prove every grip: Grip { grips.has(grip) == @is_free(grip) }
+  var moves = List<Move>()
+  for at, grip in grips {
+    invariant every move: Move {
+      moves.has(move) == (grips[..at].has(move.grip) and @is_legal(move))
+    }
+
+    moves.append(@destinations(grip).map(to => Move { grip, to }))
+  }
+
+  moves
 }
 
 // The ropes' lengths as they would be after a move that's allowed.
