@@ -102,6 +102,15 @@ test "a save that's unreadable, or has an impossible move, gives a sound game" {
   expect lengths(tab) == dealt_lengths and tab.is_visible("Hour 1 of 24")
 }
 
+test "a step that's skipped in a save isn't undone, or counted as a move" {
+  tab = open_tab("/")
+  tab.store(:local, "voyage", save(:neap, "- - -"))
+  tab.click("Take back the draw")
+  expect tab.is_visible("Hour 0 of 24") and tab.is_disabled("Undo")
+  tab.store(:local, "voyage", save(:neap, "A99o {recording(:neap).steps}"))
+  expect tab.is_visible("You brought six boats through two tides in 23 moves.")
+}
+
 test "the game goes on when nothing can be saved" {
   tab = open_tab("/")
   tab.set_storage_full(true)
