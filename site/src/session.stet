@@ -9,7 +9,9 @@ import ./words
 
 const first_voyage = Voyage { deal: voyage.deal(:neap, 1) }
 
-live saved = storage.slot("voyage", first_voyage, on.outside_change: let_go())
+live saved =
+  storage.slot("voyage", first_voyage, from_text: voyage.read_save, on.outside_change: let_go())
+
 live saved_wins = storage.slot("logbook", Logbook {})
 
 pub live current = @saved.value

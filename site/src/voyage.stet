@@ -44,6 +44,19 @@ pub fn Voyage.game(self) -> Game {
   game
 }
 
+// Each step did something, so each is there to be counted and undone.
+spec fn Voyage.is_sound(self) -> Bool {
+  every at, step in @steps {
+    replayed(Game(@deal.tides, @deal.seed), @steps[..at]).is_legal(step)
+  }
+}
+
+pub fn read_save(text: Str) -> Voyage? {
+  claim if result is some(found) { found.is_sound() }
+
+  json.try_decode<Voyage>(text)
+}
+
 // Returns false, and changes nothing, if the step isn't allowed.
 pub fn Voyage.play(edit self, step: Step) -> Bool {
   claim result == (old self).game().is_legal(step)
