@@ -44,7 +44,7 @@ The proofs stop at the plain functions. They don't cover which of those a click 
 
 That **every deal can be won** is checked on each deal: the pilot plays the shuffle through, and one that it loses is passed over. It's proved that a shuffle which passes starts out safe and has a way to win. That one is always found is only tested.
 
-A save's steps are checked as they're replayed, and one that isn't allowed is skipped. Its seed is trusted, so a save that's edited by hand may not be winnable.
+A save's steps are checked as it's read, and one that isn't allowed is dropped. It's proved that this leaves only legal steps, and drops none from a sound save. Its seed is trusted, so a save that's edited by hand may not be winnable, or be the deal that its number names.
 
 ## What's only tested
 

@@ -53,8 +53,28 @@ spec fn Voyage.is_sound(self) -> Bool {
 
 pub fn read_save(text: Str) -> Voyage? {
   claim if result is some(found) { found.is_sound() }
+  claim if json.try_decode<Voyage>(text) is some(saved) and saved.is_sound() { result == saved }
 
-  json.try_decode<Voyage>(text)
+  json.try_decode<Voyage>(text).map(saved => saved.without_refused_steps())
+}
+
+fn Voyage.without_refused_steps(self) -> Voyage {
+  claim result.is_sound() and result.deal == @deal and identical(result.game(), @game())
+  claim if @is_sound() { result.steps == @steps }
+
+  spec start = Game(@deal.tides, @deal.seed)
+  var game = Game(@deal.tides, @deal.seed)
+  var kept = Voyage { deal: @deal }
+  for at, step in @steps {
+    invariant kept.deal == @deal and kept.is_sound()
+    invariant identical(game, replayed(start, @steps[..at]))
+    invariant identical(game, replayed(start, kept.steps))
+    invariant if @is_sound() { kept.steps == @steps[..at] }
+
+    if game.play(step) { kept.steps.push(step) }
+  }
+
+  kept
 }
 
 // Returns false, and changes nothing, if the step isn't allowed.
