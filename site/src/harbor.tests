@@ -1,5 +1,5 @@
 import test_tabs { css, open_tab, wait }
-import ./helpers { is_near, shift }
+import ./helpers { encloses, is_near, shift }
 
 with test_tabs
 
@@ -57,4 +57,12 @@ test "the coil is spread out from its top card to its bottom one" {
 test "the bright cards are those that can be lifted" {
   tab = open_tab("/")
   expect tab.texts(css(".on-rope.loose")).sorted().join("") == "12345666"
+}
+
+test "the coil's top card shows all of its suit in a window 900 pixels wide" {
+  tab = open_tab("/")
+  tab.resize(900, 600)
+  wait(1s)
+  card = tab.bounding_box(css(".on-coil.loose"))
+  expect encloses(card, tab.bounding_box(css(".on-coil.loose .pip")))
 }

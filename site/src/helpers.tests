@@ -9,7 +9,7 @@
 //     coil     star 4, anchor 3, shell 1, star 6, anchor 3, anchor 1, shell 4
 //
 // The first cards to be drawn are a shell 4, an anchor 5 and a fish 5.
-import test_tabs { BrowserTab, css }
+import test_tabs { BoundingBox, BrowserTab, css }
 
 pub const boat_names: List<Text> = ["Avocet", "Bittern", "Curlew", "Dunlin", "Eider", "Fulmar"]
 pub const dealt_lengths = "11 12 7 10 12 11"
@@ -23,6 +23,11 @@ pub fn warnings(tab: BrowserTab) -> List<Text> { tab.texts(css("#warning li")) }
 pub fn prompt_shown(tab: BrowserTab) -> Text { tab.texts(css("#prompt")).join("") }
 
 pub fn is_near(a: F64, b: F64) -> Bool { (a - b).abs() < 1.0 }
+
+pub fn encloses(outer: BoundingBox, inner: BoundingBox) -> Bool {
+  outer.x <= inner.x < inner.x + inner.width <= outer.x + outer.width
+    and outer.y <= inner.y < inner.y + inner.height <= outer.y + outer.height
+}
 
 pub fn shift(tab: BrowserTab, cards: Str, to: Str) {
   tab.click(cards)

@@ -2,17 +2,12 @@ import json
 import random
 import test_tabs { BoundingBox, BrowserTab, css, open_tab, wait }
 import ./cards { Suit }
-import ./helpers { boat_names, number, warnings }
+import ./helpers { boat_names, encloses, number, warnings }
 import ./recorded { recording, save }
 import ./tides { Tides }
 import ./voyage { Voyage }
 
 with test_tabs
-
-fn encloses(outer: BoundingBox, inner: BoundingBox) -> Bool {
-  outer.x <= inner.x < inner.x + inner.width <= outer.x + outer.width
-    and outer.y <= inner.y < inner.y + inner.height <= outer.y + outer.height
-}
 
 // Six boats can't have more than eight.
 test "eight hazards at once are all in the warning, and then all on the placard" {
