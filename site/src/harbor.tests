@@ -1,5 +1,5 @@
-import test_tabs { css, open_tab, wait }
-import ./helpers { encloses, is_near, shift }
+import test_tabs { BoundingBox, css, open_tab, wait }
+import ./helpers { encloses, is_near, number, shift }
 
 with test_tabs
 
@@ -65,4 +65,20 @@ test "the coil's top card shows all of its suit in a window 900 pixels wide" {
   wait(1s)
   card = tab.bounding_box(css(".on-coil.loose"))
   expect encloses(card, tab.bounding_box(css(".on-coil.loose .pip")))
+}
+
+test "every suit mark is inside its card, on both sides of each change of layout" {
+  set_time_limit(2m)
+  tab = open_tab("/")
+  tab.set_reduced_motion(true)
+  for width in [320, 480, 639, 640, 859, 860, 979, 980, 1920] {
+    tab.resize(width, 600)
+    wait(100ms)
+    values = tab.texts(css(".on-rope")).map(number)
+    var owners = List<BoundingBox>()
+    for at, card in tab.bounding_boxes(css(".on-rope")) { owners.grow_by(values[at], card) }
+    owners.append(tab.bounding_boxes(css(".on-coil")))
+    pips = tab.bounding_boxes(css(".on-rope .pip")) + tab.bounding_boxes(css(".on-coil .pip"))
+    for at, card in owners { expect (width, encloses(card, pips[at])) == (width, true) }
+  }
 }
