@@ -8,6 +8,7 @@
   position: absolute;
   display: grid;
   justify-items: center;
+  height: var(--height);
   overflow: hidden;
   border-radius: 6px;
   background: var(--stock);
@@ -85,7 +86,7 @@
   align-content: center;
   padding: 0;
   border-radius: 6px;
-  font-size: clamp(24px, 4vw, 34px);
+  font-size: min(var(--height) * 0.4, 34px);
 }
 
 .on-coil .pip {

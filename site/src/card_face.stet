@@ -31,7 +31,7 @@ pub view CardFace(
     style.left="{area.x + (dragged_by?.x else 0.0)}px"
     style.top="{area.y + (dragged_by?.y else 0.0)}px"
     style.width="{area.width}px"
-    style.height="{area.height}px"
+    style.--height="{area.height}px"
   >
     <b>"{card.value()}"</b>
     <span class="strand"></span>
