@@ -28,7 +28,7 @@ These hold for every shuffle and every sequence of steps.
 
 - **Every card is in exactly one place:** a rope, the coil or the stock.
 - **A rope's length is the sum of its cards.** No length is stored, so that's also how it's defined. The length that's foretold for a move is the one that it gives.
-- **The harbor warning names every boat that would snap or collide at the next step,** and no other, each for the right reason. If you draw, just what it said happens.
+- **The harbor warning names every boat that would snap or collide at the next step,** and no other, each for the right reason, and says nothing twice. If you draw, just what it said happens.
 - A move or a draw is accepted if the rules above allow it, and not otherwise. So only a run, or the coil's top card, can be lifted. A refused step changes nothing.
 - A move never puts a card on one that it doesn't match. It keeps its run in order, leaves the other piles alone, and uses one of the hour's moves.
 - A draw puts the stock's top card on the coil, moves the tide on by one hour, restores the moves, and leaves the ropes as they were.

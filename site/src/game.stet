@@ -102,6 +102,10 @@ pub fn Game.warning(self) -> List<Hazard> {
     every gap: Gap { result.has(:collision(gap)) == @would_hit(gap, gap + 1) }
   }
 
+  // It says nothing twice, and nothing at all once the game is over.
+  claim every hazard: Hazard { result.count_of(hazard) <= 1 }
+  claim if @is_over() { result.is_empty() }
+
   if @is_over() { return [] }
   hazards.find(@tableau.lengths(), @next_drop())
 }

@@ -25,6 +25,7 @@ pub fn shared_slack(lengths: [Int], drop: Int, gap: Gap) -> Int {
 // Lists the hazards from left to right.
 pub fn find(lengths: [Int], drop: Int) -> List<Hazard> {
   require lengths.size == fleet_size
+  claim every hazard: Hazard { result.count_of(hazard) <= 1 }
   claim every berth: Berth { result.has(:snap(berth)) == (lengths[berth] < drop) }
   claim every gap: Gap {
     result.has(:collision(gap))
