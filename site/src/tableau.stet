@@ -25,6 +25,7 @@ pub type Tableau {
   pub readonly stock: List<Card>,
 }
   claim @ropes.size == fleet_size and @stock.size <= stock_size
+  // No pile can outgrow the pack, so proofs know that a move always has room.
   claim @ropes.sum(rope => rope.size) + @coil.size + @stock.size == cards.pack_size
   // Every card is in exactly one place.
   claim every card: Card {
@@ -147,8 +148,6 @@ pub fn Tableau.moves(self) -> List<Move> {
   claim every move: Move { result.has(move) == @is_legal(move) }
 
   grips = piles.flat_map(pile => @grips(pile))
-  prove every pile: Pile { piles.has(pile) }
-  prove every grip: Grip { grips.has(grip) == @is_free(grip) }
   var moves = List<Move>()
   for at, grip in grips {
     invariant every move: Move {
