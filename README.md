@@ -11,6 +11,15 @@ Click a bright card and then a lit end, or drag it there. **How to play** has th
 
 It's written in Stet, whose pages are experimental. This one has been tried only in Chromium.
 
+## Open questions for the owner
+
+- **Are the coil and the moves an hour wanted?** SPEC.md can be read as one splice or shift for each draw. Here a drawn card may be left on the coil, and an hour has three or four moves.
+- **Should a lost game be harder to throw away?** Undo could still rescue it, but Start over erases it at one click, and New game only warns of a game that's under way. They could ask first.
+- **Should saves outlast a crash?** A browser that's killed can lose its last minute of play, with any win in it. Stet's `:unsent` storage would keep that, but present saves would have to move there.
+- **Should a save's seed be checked?** That would mean dealing its number again whenever it's read, and would tie saves to the pilot. As it is, only someone who edits their own save is affected.
+- **Should a bollard count as its rope?** Cards that are dropped on one go to the coil if they match it, as they do anywhere on the quay to the right of the stock.
+- **Should the whole coil be readable on a phone?** Once it's long, only its top seven cards are. A second row would show the rest, and take room from the ropes.
+
 ## The rules
 
 - The pack has 48 cards: two each of 1 to 6 in four suits. Half are the stock. The rest make the six ropes, and the *coil* of spare rope on the quay.
@@ -20,7 +29,7 @@ It's written in Stet, whose pages are experimental. This one has been tried only
 - After a draw, a rope that doesn't reach the water *snaps*. Rope beyond the water is slack, and neighbors with more than 10 fathoms of it between them *collide*. Either ends the game.
 - You win by making all 24 draws safely.
 
-The coil and the limit on moves are additions to SPEC.md. Without the coil, rope could never be taken in on a rising tide, and the limit makes it pay to read the tide table.
+Without the coil, rope could never be taken in on a rising tide, and the limit on moves makes it pay to read the tide table.
 
 ## What's proved
 
@@ -34,7 +43,7 @@ These hold for every shuffle and every sequence of steps.
 - A draw puts the stock's top card on the coil, moves the tide on by one hour, restores the moves, and leaves the ropes as they were.
 - A draw that doesn't lose leaves every rope reaching the water, and no neighbors with over 10 fathoms of slack between them. A win takes 24 such draws, and no game is lost with the whole fleet safe.
 - A game's position is its steps played from the deal, and Undo brings back the very position that the last one was taken in.
-- Hint only says that it sees no way when no legal moves within the hour would clear the warning.
+- A hint only gives up when no legal moves within the hour would clear the warning.
 - The stock's order can't sway the pilot: two games that look the same get the same advice.
 - Logging a win counts its deal once, keeps its fewest moves, and loses no other win.
 
