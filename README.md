@@ -13,12 +13,8 @@ It's written in Stet, whose pages are experimental. This one has been tried only
 
 ## Open questions for the owner
 
-- **Are the coil and the moves an hour wanted?** SPEC.md can be read as one splice or shift for each draw. Here a drawn card may be left on the coil, and an hour has three or four moves.
 - **Should a lost game be harder to throw away?** Undo could still rescue it, but Start over erases it at one click, and New game only warns of a game that's under way. They could ask first.
-- **Should saves outlast a crash?** A browser that's killed can lose its last minute of play, with any win in it. Stet's `:unsent` storage would keep that, but present saves would have to move there.
-- **Should a save's seed be checked?** That would mean dealing its number again whenever it's read, and would tie saves to the pilot. As it is, only someone who edits their own save is affected.
 - **Should a bollard count as its rope?** Cards that are dropped on one go to the coil if they match it, as they do anywhere on the quay to the right of the stock.
-- **Should the whole coil be readable on a phone?** Once it's long, only its top seven cards are. A second row would show the rest, and take room from the ropes.
 
 ## The rules
 
@@ -30,6 +26,12 @@ It's written in Stet, whose pages are experimental. This one has been tried only
 - You win by making all 24 draws safely.
 
 Without the coil, rope could never be taken in on a rising tide, and the limit on moves makes it pay to read the tide table.
+
+## Limits
+
+- A browser that's killed may lose its last minute of play, with any win in it.
+- A save's seed is trusted, so a save that's edited by hand may not be winnable, or be the deal that its number names.
+- On a phone, only the top seven cards of a long coil can be read.
 
 ## What's proved
 
@@ -53,7 +55,7 @@ The proofs stop at the plain functions. They don't cover which of those a click 
 
 That **every deal can be won** is checked on each deal: the pilot plays the shuffle through, and one that it loses is passed over. It's proved that a shuffle which passes starts out safe and has a way to win. That one is always found is only tested.
 
-A save's steps are checked as it's read, and one that isn't allowed is dropped. It's proved that this leaves only legal steps, and drops none from a sound save. Its seed is trusted, so a save that's edited by hand may not be winnable, or be the deal that its number names.
+A save's steps are checked as it's read, and one that isn't allowed is dropped. It's proved that this leaves only legal steps, and drops none from a sound save.
 
 ## What's only tested
 
