@@ -47,6 +47,7 @@ These hold for every shuffle and every sequence of steps.
 - A game's position is its steps played from the deal, and Undo brings back the very position that the last one was taken in.
 - A hint only gives up when no legal moves within the hour would clear the warning.
 - The stock's order can't sway the pilot: two games that look the same get the same advice.
+- A tab's change is only written if the saved game that it finds has the deal and the steps that the tab showed. That every button goes through this check, and that the tab then catches up, is only tested.
 - Logging a win counts its deal once, keeps its fewest moves, and loses no other win.
 
 The proofs stop at the plain functions. They don't cover which of those a click calls, the browser's storage, or what's drawn. They take the cards' suits and values, the tide tables and each level's moves an hour as given. Taking a step in a position is proved never to panic, but the rest is about calls that return, so it doesn't say that dealing or a hint always finishes.

@@ -109,7 +109,14 @@ fn change_to(changed: Voyage) -> Bool {
   seen = copy @current
   @saved.change(it => {
     if it != seen { return false }
-    it = changed
+    overwrite(edit it, seen, changed)
     true
   })
+}
+
+// A tab may only write over the very game that it showed.
+fn overwrite(edit stored: Voyage, seen: Voyage, changed: Voyage) {
+  proved require stored.deal == seen.deal and stored.steps == seen.steps
+
+  stored = changed
 }

@@ -71,6 +71,37 @@ test "a tab that has fallen behind warns of the game that a deal would end, and 
   expect tab.is_visible("Neap tides, deal 2") and tab.is_visible("Hour 0 of 24")
 }
 
+test "a tab that has missed a new deal catches up, though neither game has a step" {
+  tab = open_tab("/")
+  dealt = save(:middling, "")
+  tab.store(:local, "voyage", dealt, is_heard: false)
+  tab.click("Draw anyway")
+  expect tab.is_visible("Middling tides, deal 1") and tab.is_visible("Hour 0 of 24")
+  expect lengths(tab) == "10 11 6 9 11 10" and tab.stored(:local, "voyage") == dealt
+}
+
+test "a move, a draw, an Undo and a deal each spare a missed game that differs in just one part" {
+  set_time_limit(2m)
+  shown = save(:neap, "F1C")
+  missed = each(
+    shown.replace("neap", "middling"),
+    shown.replace(`"number":1`, `"number":2`),
+    shown.replace(`"seed":1`, `"seed":5`),
+    save(:neap, "F1A"),
+  )
+  tab = open_tab("/")
+  for buttons in ["shell 4 on the coil, Put on Dunlin", "Draw anyway", "Undo", "New game, Deal"] {
+    tab.store(:local, "voyage", shown)
+    tab.store(:local, "voyage", missed, is_heard: false)
+    for button in buttons.split_text(", ") { tab.click(button) }
+    expect (buttons, tab.stored(:local, "voyage")) == (buttons, some(missed))
+
+    // If the missed game's step had been refused, its steps would differ too.
+    tab.press("escape")
+    expect tab.is_visible("3 moves left this hour")
+  }
+}
+
 // The buttons are read off the page, so that one which is added later is tried too.
 test "no button in a tab that has fallen behind writes over the game that it missed" {
   set_time_limit(3m)
