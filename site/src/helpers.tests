@@ -10,6 +10,7 @@
 //
 // The first cards to be drawn are a shell 4, an anchor 5 and a fish 5.
 import test_tabs { BoundingBox, BrowserTab, css }
+import extra/sortable/dragging { Point }
 
 pub const boat_names: List<Text> = ["Avocet", "Bittern", "Curlew", "Dunlin", "Eider", "Fulmar"]
 pub const dealt_lengths = "11 12 7 10 12 11"
@@ -32,4 +33,22 @@ pub fn encloses(outer: BoundingBox, inner: BoundingBox) -> Bool {
 pub fn shift(tab: BrowserTab, cards: Str, to: Str) {
   tab.click(cards)
   tab.click("Put on {to}")
+}
+
+// These take points in the window, so the page mustn't have been scrolled.
+pub fn click_at(tab: BrowserTab, point: Point) {
+  tab.point_at(css("main"), point.x, point.y)
+  tab.pointer_down()
+  tab.pointer_up()
+}
+
+pub fn drag_to(tab: BrowserTab, cards: Str, point: Point) {
+  tab.hover(cards)
+  tab.pointer_down()
+  tab.point_at(css("main"), point.x, point.y)
+  tab.pointer_up()
+}
+
+pub fn middle(box: BoundingBox) -> Point {
+  Point { x: box.x + box.width / 2.0, y: box.y + box.height / 2.0 }
 }
