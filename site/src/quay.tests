@@ -1,4 +1,5 @@
-import test_tabs { css, open_tab, wait }
+import test_tabs { BoundingBox, BrowserTab, css, open_tab, wait }
+import extra/sortable/dragging { Point }
 import ./helpers { click_at, dealt_lengths, drag_to, lengths, middle, prompt_shown, shift }
 
 with test_tabs
@@ -30,4 +31,70 @@ test "a card that a bollard's rope can't take stays where it was, though it matc
   expect prompt_shown(tab) == "The fish 4 doesn't match the star 2 on Bittern."
   drag_to(tab, "fish 4 on Dunlin", middle(tab.bounding_box("shell 4 on the coil")))
   expect lengths(tab) == "11 12 7 6 12 11" and tab.is_visible("fish 4 on the coil")
+}
+
+type Gesture = click | drag | tap | slide
+
+const card = "shell 5 on Fulmar"
+
+// Gives the pile that the card ends up on, and then puts it back.
+fn put_at(tab: BrowserTab, gesture: Gesture, point: Point) -> Text {
+  id = tab.attribute(card, "id") else panic("every card has an id")
+  match gesture {
+    :click => {
+      tab.click(card)
+      click_at(tab, point)
+    }
+    :drag => drag_to(tab, card, point)
+    :tap => {
+      tab.tap(card)
+      tab.finger_down(css("main"), point.x, point.y)
+      tab.finger_up()
+    }
+    :slide => {
+      tab.finger_down(card, 10.0, 40.0)
+      tab.finger_move(css("main"), point.x, point.y)
+      tab.finger_up()
+    }
+  }
+
+  pile = tab.name_of(css("#{id}")).replace("shell 5 on ", "")
+  expect tab.texts(css(".stock")) == ["24"]
+  tab.press("u")
+  pile
+}
+
+// Four numbers in a row give a point just inside each corner.
+fn corner(box: BoundingBox, turn: Int) -> Point {
+  Point {
+    x: box.x + if turn % 2 == 0 { 1.0 } else { box.width - 1.0 },
+    y: box.y + if turn % 4 < 2 { 1.0 } else { box.height - 1.0 },
+  }
+}
+
+test "all of a bollard counts as its rope, and the coil and its quay as the coil, by any gesture" {
+  set_time_limit(4m)
+  (width, height) = each((320, 568), (1280, 800))
+  tab = open_tab("/")
+  tab.set_reduced_motion(true)
+  tab.resize(width, height)
+  wait(1s)
+  bollards = tab.bounding_boxes(css(".bollard"))
+  top = tab.bounding_box("shell 4 on the coil")
+  bottom = tab.bounding_box("star 4, buried on the coil")
+  bare_quay = Point { x: middle(bollards[5]).x, y: middle(top).y }
+  for gesture in Gesture.all {
+    // The card matches the ends of Avocet, Curlew and the coil.
+    for berth, pile in ["Avocet", "Fulmar", "Curlew", "Fulmar", "Fulmar", "Fulmar"] {
+      point = corner(bollards[berth], berth + Int(gesture))
+      expect (gesture, berth, put_at(tab, gesture, point)) == (gesture, berth, pile)
+    }
+
+    for point in [corner(top, Int(gesture)), corner(bottom, Int(gesture)), bare_quay] {
+      expect (gesture, point, put_at(tab, gesture, point)) == (gesture, point, "the coil")
+    }
+  }
+
+  for button in [card, "Draw from the stock of 24"] { tab.tap(button) }
+  expect tab.texts(css(".stock")) == ["23"]
 }
