@@ -2,7 +2,7 @@
 
 A patience game in which the columns are mooring ropes. Six boats hang from the quay on cards, and each card is drawn as long as its value. Every draw moves the tide by an hour. Pay out rope as the water falls, take it in as the water rises, and bring the fleet through two tides.
 
-Click a bright card and then a lit end, or drag it there. **How to play** has the rules and the keys. There are three levels, numbered and daily deals, hints, and an Undo that goes back to the deal. The browser keeps your game and your wins. Tabs share the game, and one that has missed another's play catches up in place of your next move, draw, Undo or deal.
+Click a bright card and then a lit end, or drag it there. A bollard counts as its rope, and the rest of the quay to the right of the stock as the coil. **How to play** has the rules and the keys. There are three levels, numbered and daily deals, hints, and an Undo that goes back to the deal. The browser keeps your game and your wins. Tabs share the game, and one that has missed another's play catches up in place of your next move, draw, Undo or deal.
 
     stet run --watch    # serves the page, and prints its address
     stet prove          # proves the claims
@@ -14,7 +14,6 @@ It's written in Stet, whose pages are experimental. This one has been tried only
 ## Open questions for the owner
 
 - **Should a lost game be harder to throw away?** Undo could still rescue it, but Start over erases it at one click, and New game only warns of a game that's under way. They could ask first.
-- **Should a bollard count as its rope?** Cards that are dropped on one go to the coil if they match it, as they do anywhere on the quay to the right of the stock.
 
 ## The rules
 
@@ -63,6 +62,7 @@ A save's steps are checked as it's read, and one that isn't allowed is dropped. 
 - The pack's suits and values, every hour of the tide tables, and each level's moves an hour.
 - All that the page says and draws. In a position at each hour of each level, a test reads the cards off the screen, and works out the lengths, the warning and the placard from them. Another has eight hazards at once, which is the most there can be, and another plays a whole game.
 - Clicks, drags, touch, keys, the Undo button, saving, two tabs at once, when a win is logged, and the counts of moves and wins that are shown.
+- That cards which are put on a rope or its bollard join that rope, or stay where they were.
 - That a deal's number gives the cards that it always has, for 42 numbers on each level, and that a win saved on each level still replays.
 - That a hint's moves are legal, and clear the warning. A hint gets you through the next draw, but once you've left the pilot's course, it may lead to a loss later.
 

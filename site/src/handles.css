@@ -34,6 +34,15 @@ button {
   cursor: pointer;
 }
 
+.mooring {
+  z-index: 2;
+  border-radius: 0;
+}
+
+.destination + .mooring {
+  cursor: pointer;
+}
+
 .glow {
   position: absolute;
   border-radius: 6px;
@@ -54,11 +63,11 @@ button {
   translate: -50%;
 }
 
-.faint:not(:hover, :focus-visible) .glow {
+.faint:not(:hover, :focus-visible, :has(+ .mooring:hover)) .glow {
   opacity: 0.2;
 }
 
-.destination:is(:hover, :focus-visible) .glow {
+.destination:is(:hover, :focus-visible, :has(+ .mooring:hover)) .glow {
   box-shadow: 0 0 0 4px #fff, 0 0 24px 8px var(--brass);
 }
 

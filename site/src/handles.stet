@@ -15,8 +15,10 @@ pub view Handles(layout: Layout) {
       for start, card in session.game.tableau.cards(pile) {
         <Handle layout={layout} grip={Grip { pile, start }} card={card}/>
       }
-      if session.held is some(grip) and session.game.tableau.allows(Move { grip, to: pile }) {
-        <Destination layout={layout} move={Move { grip, to: pile }}/>
+      if session.held is some(grip) {
+        move = Move { grip, to: pile }
+        if session.game.tableau.allows(move) { <Destination layout={layout} move={move}/> }
+        if pile is :rope(berth) { <Bollard area={layout.bollard(berth)} move={move}/> }
       }
     </div>
   }
@@ -79,24 +81,38 @@ view Handle(layout: Layout, grip: Grip, card: Card) {
   ></Spot>
 }
 
+// What was clicked is about to go, so the focus follows the card.
+fn put_down(move: Move) {
+  card = copy session.game.tableau.gripped(move.grip).first() else return
+  session.put_on(move.to)
+  Window.focus("card-{card.id}")
+}
+
+// A bollard takes the click even if its rope can't take the cards, or else the coil would get it.
+// The keyboard and screen readers have the rope's own button.
+view Bollard(area: Area, move: Move) {
+  <Spot
+    area={area}
+    class="mooring"
+    tabindex="-1"
+    aria-hidden="true"
+    aria-label="{words.pile_name(move.to)}'s bollard"
+    on.mousedown={event.prevent_default()}
+    on.click={if session.game.tableau.allows(move) { put_down(move) }}
+  ></Spot>
+}
+
 // The whole berth takes the click, though only the rope's end is lit.
 view Destination(layout: Layout, move: Move) {
   live zone = layout.zone(move.to)
   live end = layout.end(session.game.tableau, move.to)
-
-  // This button is about to go, so the focus follows the card.
-  fn put_down() {
-    card = copy session.game.tableau.gripped(move.grip).first() else return
-    session.put_on(move.to)
-    Window.focus("card-{card.id}")
-  }
 
   <Spot
     area={@zone}
     class="destination"
     class.faint={session.suggested is some(pile) and pile != move.to}
     aria-label="Put on {words.pile_name(move.to)}"
-    on.click={put_down()}
+    on.click={put_down(move)}
   >
     <span
       class="glow"

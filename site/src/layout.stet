@@ -103,7 +103,12 @@ pub fn Layout.end(self, tableau: Tableau, pile: Pile) -> Area {
   if pile is :rope(berth) { @rope(berth, 0, 2) } else { @coil_top() }
 }
 
-// The part of the picture in which cards can be put on a pile.
+// This takes in all of the bollard's drawing, with a little to spare.
+pub fn Layout.bollard(self, berth: Berth) -> Area {
+  Area { x: @berth_x(berth) - 16.0, y: @quay_y() - 25.0, width: 32.0, height: 25.0 }
+}
+
+// The part of the picture in which cards can be put on a pile, except where a bollard stands.
 pub fn Layout.zone(self, pile: Pile) -> Area {
   if pile is :rope(berth) {
     x = @berth_x(berth) - @berth_width() / 2.0
@@ -115,6 +120,10 @@ pub fn Layout.zone(self, pile: Pile) -> Area {
 }
 
 pub fn Layout.pile_at(self, x: F64, y: F64) -> Pile? {
+  for berth in 0..fleet_size {
+    if @bollard(berth).has(x, y) { return Pile.rope(berth) }
+  }
+
   piles.first_where(pile => @zone(pile).has(x, y))
 }
 
