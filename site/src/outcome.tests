@@ -1,4 +1,4 @@
-import test_tabs { css, open_tab, wait }
+import test_tabs { BrowserTab, css, open_tab, wait }
 import ./helpers { dealt_lengths, lengths, shift, warnings }
 import ./recorded { recording, save }
 
@@ -39,4 +39,34 @@ test "the last draw can lose too, and then no win is logged" {
   expect tab.texts(css("#outcome h2")) == ["Trouble in hour 24"]
   tab.click("New game")
   expect tab.texts(css(".record")) == ["Not won yet", "Not won yet", "Not won yet"]
+}
+
+fn lose_in_hour_4(tab: BrowserTab) {
+  shift(tab, "shell 4 on the coil", "Curlew")
+  for _ in 0..4 { tab.click(css(".draw")) }
+  expect tab.is_visible("Trouble in hour 4") and tab.is_visible("Dunlin's rope snapped.")
+}
+
+test "a double click on Start over only asks, and the game can still be rescued" {
+  tab = open_tab("/")
+  lose_in_hour_4(tab)
+  tab.double_click("Start over")
+  expect tab.texts(css("#outcome h2")) == ["Trouble in hour 4"]
+  expect tab.has_text(css("dialog"), "Undo can still rescue this game.")
+  tab.click("Keep this game")
+  expect tab.count(css("dialog")) == 0 and tab.is_visible("Dunlin's rope snapped.")
+  tab.reload()
+  tab.click("Take back the draw")
+  expect tab.is_visible("Hour 3 of 24") and lengths(tab) == "11 12 11 10 12 11"
+}
+
+test "New game warns of a lost game, until the player agrees to start over" {
+  tab = open_tab("/")
+  lose_in_hour_4(tab)
+  tab.click("New game")
+  expect tab.has_text(css("dialog"), "Dealing ends the game that you're playing.")
+  for button in ["Cancel", "Start over", "Erase and start over"] { tab.click(button) }
+  expect tab.is_visible("Hour 0 of 24") and lengths(tab) == dealt_lengths
+  tab.click("New game")
+  expect not tab.has_text(css("dialog"), "Dealing ends")
 }
