@@ -1,3 +1,4 @@
+import widgets/dialog
 import ./harbor { Harbor }
 import ./helm { Helm }
 import ./help { Help }
@@ -6,6 +7,9 @@ import ./new_game { NewGame }
 import ./session
 import ./tide_chart { TideChart }
 import ./warning { Warning }
+
+// Start over erases nothing until the player has agreed.
+claim before session.start_over() { dialog.confirm returned true }
 
 view Page() {
   var is_choosing_deal = false

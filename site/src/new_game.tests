@@ -1,5 +1,6 @@
 import test_tabs { css, open_tab, role }
 import ./helpers { dealt_lengths, lengths, shift }
+import ./recorded { recording, save }
 
 with test_tabs
 
@@ -43,6 +44,23 @@ test "a bad number deals nothing, and Cancel keeps the game" {
   tab.click(css("[value=spring]"))
   for button in ["Same again", "Deal"] { tab.click(button) }
   expect lengths(tab) == dealt_lengths and tab.is_disabled("Undo")
+}
+
+test "the dialog warns of just those games that have steps and aren't won" {
+  won = recording(:neap).steps
+  tab = open_tab("/")
+  for (saved, is_warned) in [
+    (save(:neap, ""), false),
+    (save(:neap, "o6C"), true),
+    (save(:neap, "-"), true),
+    (save(:neap, won[..won.size - 1]), true),
+    (save(:neap, won), false),
+  ] {
+    tab.store(:local, "voyage", saved)
+    tab.click("New game")
+    expect (saved, tab.has_text(role(:dialog), "Dealing ends the game")) == (saved, is_warned)
+    tab.click("Cancel")
+  }
 }
 
 test "each level gives its terms, and a loss isn't logged as a win" {

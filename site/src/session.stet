@@ -84,6 +84,8 @@ pub fn undo() {
 // Returns false if this tab had to catch up instead.
 pub fn begin(take deal: Deal) -> Bool { change_to(Voyage { deal }) }
 
+pub fn start_over() { _ = begin(@current.deal) }
+
 // The pilot hands the player the cards to move, and leaves the move to them.
 pub fn ask_pilot() {
   if @game.is_over() { return }

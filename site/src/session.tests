@@ -1,4 +1,4 @@
-import test_tabs { css, open_blank_tab, open_tab }
+import test_tabs { BrowserTab, css, open_blank_tab, open_tab }
 import ./helpers { dealt_lengths, lengths, prompt_shown, shift }
 import ./recorded { recording, save }
 import ./tides { Tides }
@@ -103,23 +103,58 @@ test "a move, a draw, an Undo and a deal each spare a missed game that differs i
 }
 
 // The buttons are read off the page, so that one which is added later is tried too.
+const every_button = "button:enabled:not([id^=card-])"
+
 test "no button in a tab that has fallen behind writes over the game that it missed" {
   set_time_limit(3m)
   shown = each("", "o6C -", "-", recording(:neap).steps[..])
   missed = save(:spring, "E1C o6E o5B -")
-  buttons = "button:enabled:not([id^=card-])"
   tab = open_tab("/")
   tab.store(:local, "voyage", save(:neap, shown))
-  labels = tab.texts(css(buttons))
+  labels = tab.texts(css(every_button))
   expect labels.has("New game")
   for label in labels {
     tab.store(:local, "voyage", save(:neap, shown))
     tab.store(:local, "voyage", missed, is_heard: false)
-    tab.click(css(buttons, text: label))
+    tab.click(css(every_button, text: label))
     if tab.count(css("dialog")) > 0 { tab.click(css("dialog .primary")) }
     expect (label, tab.stored(:local, "voyage")) == (label, some(missed))
     tab.press("escape")
   }
+}
+
+// Two presses of Undo don't reach back as far as these steps.
+fn has_its_opening(tab: BrowserTab) -> Bool {
+  opening = save(:neap, "o6C -").replace("]}", "")
+  tab.stored(:local, "voyage") is some(stored) and stored.starts_with(opening)
+}
+
+test "no button erases a game that isn't won without a warning, even if it's pressed twice" {
+  set_time_limit(4m)
+  played = each("o6C - o6D -", "o6C - - - -")
+  by_key = each(false, true)
+  tab = open_tab("/")
+  tab.store(:local, "voyage", save(:neap, played))
+  var erased_by = List<Text>()
+  for label in tab.texts(css(every_button)) {
+    tab.store(:local, "voyage", save(:neap, played))
+    button = css(every_button, text: label)
+    if by_key {
+      tab.press_in(button, "enter")
+      tab.press("enter")
+    } else {
+      tab.double_click(button)
+    }
+
+    expect (label, has_its_opening(tab)) == (label, true)
+    said = tab.texts(css("dialog")).first() else continue
+    tab.click(css("dialog .primary, dialog .danger"))
+    if has_its_opening(tab) { continue }
+    expect said.contains("Dealing ends the game") or said.contains("Starting over erases it")
+    erased_by.push(label)
+  }
+
+  expect erased_by.has("New game")
 }
 
 test "a save that's unreadable, or has an impossible move, gives a sound game" {
