@@ -2,7 +2,7 @@
 
 A patience game in which the columns are mooring ropes. Six boats hang from the quay on cards, and each card is drawn as long as its value. Every draw moves the tide by an hour. Pay out rope as the water falls, take it in as the water rises, and bring the fleet through two tides.
 
-Click a bright card and then a lit end, or drag it there. A bollard counts as its rope, and the rest of the quay to the right of the stock as the coil. **How to play** has the rules and the keys. There are three levels, numbered and daily deals, hints, and an Undo that goes back to the deal. The browser keeps your game and your wins. Tabs share the game, and one that has missed another's play catches up in place of your next move, draw, Undo or deal.
+Click a bright card and then a lit end, or drag it there. A bollard counts as its rope, and the rest of the quay to the right of the stock as the coil. **How to play** has the rules and the keys. There are three levels, numbered and daily deals, hints, and an Undo that goes back to the deal. The browser keeps your game and your wins. Tabs share the game, and one that has missed another's play catches up in place of your next move, draw, Undo, Start over or deal. A game that has steps and isn't won is never erased without a warning: Start over asks first, and New game says that dealing ends it.
 
     stet run --watch    # serves the page, and prints its address
     stet prove          # proves the claims
@@ -10,10 +10,6 @@ Click a bright card and then a lit end, or drag it there. A bollard counts as it
     stet release        # writes the site to site/dist
 
 It's written in Stet, whose pages are experimental. This one has been tried only in Chromium.
-
-## Open questions for the owner
-
-- **Should a lost game be harder to throw away?** Undo could still rescue it, but Start over erases it at one click, and New game only warns of a game that's under way. They could ask first.
 
 ## The rules
 
@@ -47,9 +43,10 @@ These hold for every shuffle and every sequence of steps.
 - A hint only gives up when no legal moves within the hour would clear the warning.
 - The stock's order can't sway the pilot: two games that look the same get the same advice.
 - A tab's change is only written if the saved game that it finds has the deal and the steps that the tab showed. That every button goes through this check, and that the tab then catches up, is only tested.
+- The function that starts a game over is only ever called after a yes to a question.
 - Logging a win counts its deal once, keeps its fewest moves, and loses no other win.
 
-The proofs stop at the plain functions. They don't cover which of those a click calls, the browser's storage, or what's drawn. They take the cards' suits and values, the tide tables and each level's moves an hour as given. Taking a step in a position is proved never to panic, but the rest is about calls that return, so it doesn't say that dealing or a hint always finishes.
+The proofs don't cover which function a click calls, the browser's storage, or what's drawn. They take the cards' suits and values, the tide tables and each level's moves an hour as given. Taking a step in a position is proved never to panic, but the rest is about calls that return, so it doesn't say that dealing or a hint always finishes.
 
 ## What's checked as it runs
 
@@ -63,6 +60,7 @@ A save's steps are checked as it's read, and one that isn't allowed is dropped. 
 - All that the page says and draws. In a position at each hour of each level, a test reads the cards off the screen, and works out the lengths, the warning and the placard from them. Another has eight hazards at once, which is the most there can be, and another plays a whole game.
 - Clicks, drags, touch, keys, the Undo button, saving, two tabs at once, when a win is logged, and the counts of moves and wins that are shown.
 - That cards which are put on a rope or its bollard join that rope, or stay where they were.
+- That no button erases a game that has steps and isn't won without a warning, even by a double click or a second Enter.
 - That a deal's number gives the cards that it always has, for 42 numbers on each level, and that a win saved on each level still replays.
 - That a hint's moves are legal, and clear the warning. A hint gets you through the next draw, but once you've left the pilot's course, it may lead to a loss later.
 

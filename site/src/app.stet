@@ -38,5 +38,6 @@ view Page() {
     if @is_reading_help {
       <Help moves_an_hour={session.game.tides.moves_an_hour} on.close={@is_reading_help = false}/>
     }
+    <dialog.ConfirmDialog/>
   </main>
 }

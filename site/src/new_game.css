@@ -1,4 +1,4 @@
-h2 { font-size: 26px; }
+h2 { outline: none; font-size: 26px; }
 
 .levels { display: grid; gap: 8px; }
 

@@ -25,7 +25,7 @@ pub view NewGame(on.close) {
   fn deal() {
     chosen = @number else return
 
-    // A tab that had to catch up keeps the dialog open, which warns if a game is under way.
+    // A tab that had to catch up keeps the dialog open, which warns of a game worth keeping.
     if not session.begin(voyage.deal(@level, chosen)) { return }
     on.close()
 
@@ -35,7 +35,13 @@ pub view NewGame(on.close) {
 
   <dialog.Dialog aria-label="New game" on.close={on.close()}>
     <form on.submit={deal()}>
-      <h2>"New game"</h2>
+      // If a field had the focus, a second Enter would deal before the warning could be read.
+      <h2
+        tabindex={if session.is_worth_keeping { -1 } else { none }}
+        autofocus={session.is_worth_keeping}
+      >
+        "New game"
+      </h2>
       <div class="levels" role="radiogroup" aria-label="Tides">
         for choice in Tides.all {
           <Level level={choice} is_chosen={@level == choice} on.choose={@level = choice}/>
@@ -48,7 +54,7 @@ pub view NewGame(on.close) {
       </div>
       <p class="muted">
         "Every deal can be won. The same tides and number give a friend the same cards."
-        if session.is_under_way {
+        if session.is_worth_keeping {
           <strong>" Dealing ends the game that you're playing."</strong>
         }
       </p>

@@ -19,6 +19,6 @@ view Wreck() {
   <p>{session.game.mishaps.map(words.mishap).join(" ")}</p>
   <div>
     <button class="primary" on.click={session.undo()}>"Take back the draw"</button>
-    <button on.click={session.start_over()}>"Start over"</button>
+    <button on.click={session.ask_to_start_over()}>"Start over"</button>
   </div>
 }

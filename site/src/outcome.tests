@@ -26,7 +26,7 @@ test "boats that collide are drawn hull to hull, and the deal can be started ove
   expect tab.is_visible("Avocet and Bittern collided. Fulmar's rope snapped.")
   hulls = tab.bounding_boxes(css(".hull"))
   expect hulls[0].overlaps(hulls[1]) and not hulls[2].overlaps(hulls[3])
-  tab.click("Start over")
+  for button in ["Start over", "Erase and start over"] { tab.click(button) }
   expect lengths(tab) == dealt_lengths and tab.is_visible("Hour 0 of 24")
 }
 
@@ -69,4 +69,14 @@ test "New game warns of a lost game, until the player agrees to start over" {
   expect tab.is_visible("Hour 0 of 24") and lengths(tab) == dealt_lengths
   tab.click("New game")
   expect not tab.has_text(css("dialog"), "Dealing ends")
+}
+
+test "Escape leaves the game and its placard as they were, and other keys wait for the answer" {
+  tab = open_tab("/")
+  tab.set_reduced_motion(true)
+  lose_in_hour_4(tab)
+  before = tab.screen()
+  tab.double_click("Start over")
+  for key in ["u", "escape"] { tab.press(key) }
+  expect tab.screen() == before and tab.is_focused("Start over")
 }

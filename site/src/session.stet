@@ -1,5 +1,6 @@
 // The game that's being played, and what the player is doing in it.
 import storage
+import widgets/dialog
 import ./game { Step }
 import ./logbook { Logbook, Win }
 import ./pilot
@@ -10,14 +11,16 @@ import ./words
 const first_voyage = Voyage { deal: voyage.deal(:neap, 1) }
 
 live saved =
-  storage.slot("voyage", first_voyage, from_text: voyage.read_save, on.outside_change: let_go())
+  storage.slot("voyage", first_voyage, from_text: voyage.read_save, on.outside_change: abandon())
 
 live saved_wins = storage.slot("logbook", Logbook {})
 
 pub live current = @saved.value
 pub live game = @current.game()
-pub live is_under_way = not @current.steps.is_empty() and not @game.is_over()
 pub live logged = @saved_wins.value
+
+// That includes a lost game, since Undo can rescue it.
+pub live is_worth_keeping = not @current.steps.is_empty() and not @game.is_won()
 
 // Held cards stay in their pile until they're put down, so letting go has nothing to undo.
 pub var held: Grip? = none
@@ -34,6 +37,12 @@ pub fn let_go() {
   @held = none
   @suggested = none
   @remark = none
+}
+
+// Whatever the player had begun was meant for the game that another tab has just changed.
+fn abandon() {
+  let_go()
+  ask_to_start_over.stop()
 }
 
 pub fn lift(grip: Grip) {
@@ -85,6 +94,21 @@ pub fn undo() {
 pub fn begin(take deal: Deal) -> Bool { change_to(Voyage { deal }) }
 
 pub fn start_over() { _ = begin(@current.deal) }
+
+pub action ask_to_start_over() {
+  skip if running
+
+  // A tab that's behind catches up, and doesn't ask about a game that has gone.
+  if not change_to(@current) { return }
+  is_agreed = await dialog.confirm(
+    "Start over?",
+    detail: "Undo can still rescue this game. Starting over erases it.",
+    accept: "Erase and start over",
+    decline: "Keep this game",
+    is_destructive: true,
+  )
+  if is_agreed { start_over() }
+}
 
 // The pilot hands the player the cards to move, and leaves the move to them.
 pub fn ask_pilot() {

@@ -60,6 +60,17 @@ test "a tab that has fallen behind doesn't start over a game that it never showe
   expect lengths(tab) == "11 12 11 14 12 11" and tab.is_visible("Hour 4 of 24")
 }
 
+test "agreeing to start over can't erase a game that another tab has since rescued" {
+  is_heard = each(true, false)
+  rescued = save(:neap, "o6C -")
+  tab = open_tab("/")
+  for button in ["Draw anyway", "Start over"] { tab.click(button) }
+  tab.store(:local, "voyage", rescued, is_heard: is_heard)
+  if not is_heard { tab.click("Erase and start over") }
+  expect tab.count(css("dialog")) == 0 and tab.stored(:local, "voyage") == rescued
+  expect lengths(tab) == "11 12 11 10 12 11" and tab.is_visible("Hour 1 of 24")
+}
+
 test "a tab that has fallen behind warns of the game that a deal would end, and then deals" {
   tab = open_tab("/")
   tab.store(:local, "voyage", save(:neap, "o6C - o6D - - -"), is_heard: false)
@@ -67,6 +78,8 @@ test "a tab that has fallen behind warns of the game that a deal would end, and 
   tab.type("Deal number", "2")
   tab.click("Deal")
   expect tab.is_visible("Dealing ends the game that you're playing.")
+  tab.press("enter")
+  expect tab.is_visible("Neap tides, deal 1")
   tab.click("Deal")
   expect tab.is_visible("Neap tides, deal 2") and tab.is_visible("Hour 0 of 24")
 }
