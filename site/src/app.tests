@@ -1,5 +1,5 @@
-import test_tabs { BrowserTab, css, open_tab, wait }
-import ./helpers { boat_names, number, prompt_shown }
+import test_tabs { BoundingBox, BrowserTab, css, open_tab, wait }
+import ./helpers { boat_names, encloses, number, prompt_shown }
 
 with test_tabs
 
@@ -84,6 +84,39 @@ test "on a phone, the whole fleet and the Draw button are in view, and a boat li
   for button in ["New game", "Deal"] { tab.tap(button) }
   wait(1s)
   expect tab.bounding_box(css(".stock")).y >= 0.0
+}
+
+const needed_for_play = ".stock, .face, .hull, .nameplate, #moves-left, .buttons button"
+
+fn check_in_view(tab: BrowserTab, width: Int, height: Int) {
+  window = BoundingBox { x: 0.0, y: 0.0, width: F64(width), height: F64(height) }
+  expect tab.bounding_boxes(css(needed_for_play)).filter(it => not encloses(window, it)) == []
+  expect tab.bounding_box(css("html")) == window
+}
+
+test "on a phone that's held sideways, taking every hint wins with no scrolling" {
+  set_time_limit(4m)
+  (width, height) = each((800, 380), (667, 375))
+  tab = open_tab("/")
+  tab.set_reduced_motion(true)
+  tab.resize(width, height)
+  wait(1s)
+  for _ in 0..24 {
+    loop {
+      tab.tap("Hint")
+      check_in_view(tab, width, height)
+
+      // The print on the ropes is a pixel smaller than a card of one fathom.
+      expect tab.bounding_boxes(css(".on-rope")).all(card => card.height >= 13.0)
+      if prompt_shown(tab) == "The pilot would draw now." { break }
+      tab.tap(css(".destination:not(.faint)"))
+    }
+
+    tab.tap("Draw")
+  }
+
+  expect tab.is_visible("The fleet is safe")
+  check_in_view(tab, width, height)
 }
 
 test "clicking and typing at random breaks nothing" {
