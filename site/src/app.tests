@@ -1,5 +1,6 @@
 import test_tabs { BoundingBox, BrowserTab, css, open_tab, wait }
 import ./helpers { boat_names, encloses, number, prompt_shown }
+import ./recorded { recording, save }
 
 with test_tabs
 
@@ -117,6 +118,23 @@ test "on a phone that's held sideways, taking every hint wins with no scrolling"
 
   expect tab.is_visible("The fleet is safe")
   check_in_view(tab, width, height)
+}
+
+test "on any phone held sideways, all that play needs is in view, and no placard hides it" {
+  set_time_limit(4m)
+  eight_hazards = "o6C - o6D - - A4D B3A D1C F0E"
+  steps: Text = each("", eight_hazards, "{eight_hazards} -", recording(:neap).steps)
+  tab = open_tab("/")
+  tab.set_reduced_motion(true)
+  tab.store(:local, "voyage", save(:neap, steps))
+  for (width, height) in [(568, 320), (667, 375), (740, 300), (800, 380), (860, 412), (956, 440)] {
+    tab.resize(width, height)
+    wait(100ms)
+    check_in_view(tab, width, height)
+    expect not tab.overflows_horizontally(css("html, aside, .buttons button"))
+    notice = tab.bounding_box(css("#warning, #outcome"))
+    expect not tab.bounding_boxes(css(needed_for_play)).any(it => it.overlaps(notice))
+  }
 }
 
 test "clicking and typing at random breaks nothing" {

@@ -14,7 +14,7 @@ test "each face-up card has a place of its own in the picture" (seed: u16, choic
     if not moves.is_empty() { expect tableau.shift(moves[Int(choice) % moves.size]) }
   }
 
-  for (width, height) in [(320.0, 460.0), (1340.0, 1000.0)] {
+  for (width, height) in [(320.0, 460.0), (320.0, 490.0), (368.0, 320.0), (1340.0, 1000.0)] {
     placed = Layout(width, height, tableau.lengths()).place(tableau)
     expect placed.map(it => it.card) == cards.pack()
     for at, Placed { area, .. } in placed {

@@ -74,7 +74,7 @@ fn corner(box: BoundingBox, turn: Int) -> Point {
 
 test "all of a bollard counts as its rope, and the coil and its quay as the coil, by any gesture" {
   set_time_limit(4m)
-  (width, height) = each((320, 568), (1280, 800))
+  (width, height) = each((320, 568), (667, 375), (1280, 800))
   tab = open_tab("/")
   tab.set_reduced_motion(true)
   tab.resize(width, height)
