@@ -4,6 +4,8 @@ A patience game in which the columns are mooring ropes. Six boats hang from the 
 
 Click a bright card and then a lit end, or drag it there. A bollard counts as its rope, and the rest of the quay to the right of the stock as the coil. **How to play** has the rules and the keys. There are three levels, numbered and daily deals, hints, and an Undo that goes back to the deal. The browser keeps your game and your wins. Tabs share the game, and one that has missed another's play catches up in place of your next move, draw, Undo, Start over or deal. A game that has steps and isn't won is never erased without a warning: Start over asks first, and New game says that dealing ends it.
 
+On a phone that's held sideways, the title, the sky and the town give way, so that the cards, the boats and the controls all show at once. The warning or the placard, the tide table and the other buttons scroll below the controls.
+
     stet run --watch    # serves the page, and prints its address
     stet prove          # proves the claims
     stet test           # runs the tests, which need Node 22.15 and Chromium
@@ -61,6 +63,7 @@ A save's steps are checked as it's read, and one that isn't allowed is dropped. 
 - Clicks, drags, touch, keys, the Undo button, saving, two tabs at once, when a win is logged, and the counts of moves and wins that are shown.
 - That cards which are put on a rope or its bollard join that rope, or stay where they were.
 - That no button erases a game that has steps and isn't won without a warning, even by a double click or a second Enter.
+- That a phone held sideways needs no scrolling, through a whole game at two sizes, and in four positions at six.
 - That a deal's number gives the cards that it always has, for 42 numbers on each level, and that a win saved on each level still replays.
 - That a hint's moves are legal, and clear the warning. A hint gets you through the next draw, but once you've left the pilot's course, it may lead to a loss later.
 

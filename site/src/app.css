@@ -1,4 +1,5 @@
 main {
+  position: relative;
   display: grid;
   grid-template: "harbor header" auto "harbor office" minmax(0, 1fr) / minmax(0, 1fr) 340px;
   height: 100dvh;
@@ -83,4 +84,19 @@ footer button {
   h1 { font-size: 19px; }
   .premise { display: none; }
   aside { gap: 10px; padding: 10px 12px 16px; }
+}
+
+/* On a phone that's held sideways, the harbor has the whole height, and only the office scrolls. */
+@media (height < 480px) and (520px <= width < 1000px) {
+  main {
+    grid-template:
+      "harbor header" auto
+      "harbor office" minmax(0, 1fr) / minmax(0, 1fr) clamp(210px, 35%, 300px);
+    height: 100dvh;
+    min-height: 0;
+  }
+
+  header { margin: 0; padding: 4px 8px 0; border: 0; }
+  h1 { display: none; }
+  aside { gap: 6px; padding: 0 8px 8px; scroll-padding-top: 130px; }
 }

@@ -4,6 +4,7 @@ import ./helm { Helm }
 import ./help { Help }
 import ./keys
 import ./new_game { NewGame }
+import ./outcome { Outcome }
 import ./session
 import ./tide_chart { TideChart }
 import ./warning { Warning }
@@ -24,8 +25,9 @@ view Page() {
         "that neighbors collide."
       </p>
     </header>
-    <Harbor on.new_game={@is_choosing_deal = true}/>
+    <Harbor/>
     <aside>
+      if session.game.is_over() { <Outcome on.new_game={@is_choosing_deal = true}/> }
       <Helm/>
       if not session.game.is_over() { <Warning game={session.game}/> }
       <TideChart game={session.game}/>

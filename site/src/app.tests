@@ -137,6 +137,18 @@ test "on any phone held sideways, all that play needs is in view, and no placard
   }
 }
 
+test "on a phone that's held sideways, the controls stay put, and a deal brings the warning back" {
+  tab = open_tab("/")
+  tab.resize(667, 375)
+  tab.tap("New game")
+  wait(1s)
+  check_in_view(tab, 667, 375)
+  tab.tap("Deal")
+  wait(1s)
+  draw = tab.bounding_box(css(".draw"))
+  expect tab.bounding_box(css("#warning")).y >= draw.y + draw.height
+}
+
 test "clicking and typing at random breaks nothing" {
   set_time_limit(2m)
   tab = open_tab("/")

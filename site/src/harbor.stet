@@ -9,13 +9,12 @@ import ./forecast { Forecast }
 import ./game { Game }
 import ./handles { Handles }
 import ./layout { Layout }
-import ./outcome { Outcome }
 import ./quay { Gauge, PileNames, Quay, Water }
 import ./session
 import ./sky { Sky, light_at }
 import ./town { Nightfall, Town }
 
-pub view Harbor(on.new_game) {
+pub view Harbor() {
   var size = (940.0, 800.0)
   live scene = Layout(@size.0, @size.1, session.game.tableau.lengths())
 
@@ -29,14 +28,15 @@ pub view Harbor(on.new_game) {
     <Scenery game={session.game} layout={@scene}/>
     <Faces layout={@scene}/>
     <Handles layout={@scene}/>
-    if session.game.is_over() { <Outcome on.new_game={on.new_game()}/> }
   </section>
 }
 
 view Scenery(game: Game, layout: Layout) {
   <svg class="layer {light_at(game.hour()).name}" aria-hidden="true">
-    <Sky layout={layout} hour={game.hour()}/>
-    <Town layout={layout}/>
+    if not layout.is_low() {
+      <Sky layout={layout} hour={game.hour()}/>
+      <Town layout={layout}/>
+    }
     <Quay layout={layout}/>
     <Water layout={layout} drop={game.drop()}/>
     <Nightfall layout={layout}/>

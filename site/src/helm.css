@@ -53,3 +53,24 @@ button {
   border-color: var(--alarm);
   color: var(--alarm);
 }
+
+/* On a phone that's held sideways, these stay in view while the rest of the office scrolls. */
+@media (height < 480px) and (520px <= width < 1000px) {
+  section {
+    position: sticky;
+    top: 0;
+    z-index: 1;
+    order: -1;
+    gap: 2px;
+    background: var(--night);
+    font-size: 13px;
+    line-height: 1.25;
+  }
+
+  #prompt { min-height: 3lh; }
+  .token { width: 10px; height: 10px; }
+  #moves-left, .buttons { gap: 4px; }
+  button { padding-inline: 6px; font-size: 13px; }
+  button:not(.draw) { min-width: 22%; }
+  button :global(svg) { display: none; }
+}

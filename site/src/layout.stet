@@ -21,13 +21,16 @@ pub fn Layout.new(width: F64, height: F64, lengths: [Int]) -> Layout {
   Layout { width, height, depth: max(usual_depth, lengths.max() else 0) }
 }
 
-pub fn Layout.is_compact(self) -> Bool { @width < 640.0 }
+// app.css only makes the harbor this low on a phone that's held sideways. It then has no sky.
+pub fn Layout.is_low(self) -> Bool { @height < 480.0 }
 
-fn Layout.pick(self, compact: F64, roomy: F64) -> F64 {
-  if @is_compact() { compact } else { roomy }
+pub fn Layout.is_compact(self) -> Bool { @width < 640.0 or @is_low() }
+
+fn Layout.pick(self, low: F64, compact: F64, roomy: F64) -> F64 {
+  if @is_low() { low } else if @is_compact() { compact } else { roomy }
 }
 
-pub fn Layout.gauge_width(self) -> F64 { @pick(20.0, 40.0) }
+pub fn Layout.gauge_width(self) -> F64 { @pick(20.0, 20.0, 40.0) }
 
 pub fn Layout.berth_width(self) -> F64 { (@width - @gauge_width()) / F64(fleet_size) }
 
@@ -36,24 +39,27 @@ pub fn Layout.berth_x(self, berth: Berth) -> F64 {
 }
 
 // The quay's deck runs from `deck_y` down to `quay_y`, where the wall and the ropes begin.
-pub fn Layout.deck_y(self) -> F64 { (@height * 0.25 - 84.0).clamp(40.0, @pick(70.0, 160.0)) }
+pub fn Layout.deck_y(self) -> F64 {
+  min(max(@height * 0.25 - 84.0, 40.0), @pick(0.0, 70.0, 160.0))
+}
 
-pub fn Layout.quay_y(self) -> F64 { @deck_y() + @pick(104.0, 138.0) }
+pub fn Layout.quay_y(self) -> F64 { @deck_y() + @pick(74.0, 104.0, 138.0) }
 
 pub fn Layout.fathom(self) -> F64 {
-  room_for_boats = @pick(76.0, 94.0)
+  room_for_boats = @pick(63.0, 76.0, 94.0)
   (@height - @quay_y() - room_for_boats) / F64(@depth)
 }
 
 pub fn Layout.depth_y(self, fathoms: Int) -> F64 { @quay_y() + F64(fathoms) * @fathom() }
 
 pub fn Layout.stock(self) -> Area {
-  width = @pick(48.0, 66.0)
+  width = @pick(40.0, 48.0, 66.0)
   Area {
-    x: @berth_x(0) - width / 2.0,
-    y: @deck_y() + @pick(18.0, 22.0),
+    // In a low harbor, each pile has its name on its left.
+    x: if @is_low() { 48.0 } else { @berth_x(0) - width / 2.0 },
+    y: @deck_y() + @pick(4.0, 18.0, 22.0),
     width,
-    height: @pick(60.0, 88.0),
+    height: @pick(44.0, 60.0, 88.0),
   }
 }
 
@@ -70,7 +76,7 @@ pub fn Layout.rope(self, berth: Berth, from: Int, to: Int) -> Area {
 
 pub fn Layout.coil_top(self) -> Area {
   stock = @stock()
-  Area { ..stock, x: stock.x + stock.width + @pick(14.0, 28.0) }
+  Area { ..stock, x: stock.x + stock.width + @pick(40.0, 14.0, 28.0) }
 }
 
 // The coil's buried cards are spread out to the right of its top one.
@@ -78,7 +84,7 @@ fn Layout.coil_card(self, cards_above: Int, coil_size: Int) -> Area {
   top = @coil_top()
   if cards_above == 0 { return top }
   left = top.x + top.width + 3.0
-  edge = @pick(20.0, 24.0)
+  edge = @pick(20.0, 20.0, 24.0)
   if cards_above <= readable_count {
     return Area { ..top, x: left + F64(cards_above - 1) * edge, width: edge }
   }

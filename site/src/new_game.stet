@@ -29,7 +29,8 @@ pub view NewGame(on.close) {
     if not session.begin(voyage.deal(@level, chosen)) { return }
     on.close()
 
-    // On a phone, the button that opens this dialog is a long way below the cards.
+    // On a phone, the button that opens this dialog is a long way below the warning and the cards.
+    Window.scroll_to("warning")
     Window.scroll_to("harbor")
   }
 

@@ -1,5 +1,6 @@
 section {
   position: absolute;
+  grid-area: harbor;
   inset: 3% 0 auto;
   z-index: 3;
   display: grid;
@@ -25,3 +26,12 @@ h2 { font-size: clamp(22px, 4vw, 30px); }
 .lost h2 { color: #a93325; }
 
 div { display: flex; justify-content: center; gap: 8px; margin-top: 4px; }
+
+/* On a phone that's held sideways it would hide the boats, so it takes the warning's place. */
+@media (height < 480px) and (520px <= width < 1000px) {
+  section { position: static; z-index: auto; gap: 2px; width: auto; margin: 0; padding: 10px; }
+  h2 { font-size: 18px; }
+  p, button { font-size: 13px; line-height: 1.25; }
+  div { flex-wrap: wrap; gap: 4px; }
+  button { padding-inline: 6px; }
+}

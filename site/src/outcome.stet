@@ -1,4 +1,4 @@
-// The placard that goes up over the quay when a game ends. It leaves the boats in view.
+// The placard that goes up when a game ends. It leaves the boats in view.
 import ./session
 import ./words
 

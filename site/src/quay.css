@@ -15,6 +15,7 @@
 }
 
 .pile-name { fill: #ecdcbc; font: italic 14px var(--font-heading); text-anchor: middle; }
+.beside { text-anchor: end; dominant-baseline: middle; }
 
 .gauge rect { fill: #0e222c70; }
 .gauge path { stroke: #ffffff60; }

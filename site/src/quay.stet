@@ -57,12 +57,16 @@ pub view Water(layout: Layout, drop: Int) {
 }
 
 pub view PileNames(layout: Layout) {
-  <PileName area={layout.stock()} name="Stock"/>
-  <PileName area={layout.coil_top()} name="Coil"/>
+  <PileName area={layout.stock()} name="Stock" is_beside={layout.is_low()}/>
+  <PileName area={layout.coil_top()} name="Coil" is_beside={layout.is_low()}/>
 }
 
-view PileName(area: Area, name: Str) {
-  <text class="pile-name" x={area.x + area.width / 2.0} y={area.y - 5.0}>{name}</text>
+view PileName(area: Area, name: Str, is_beside: Bool) {
+  if is_beside {
+    <text class="pile-name beside" x={area.x - 7.0} y={area.y + area.height / 2.0}>{name}</text>
+  } else {
+    <text class="pile-name" x={area.x + area.width / 2.0} y={area.y - 5.0}>{name}</text>
+  }
 }
 
 pub view Gauge(layout: Layout) {

@@ -17,7 +17,7 @@ li { display: grid; justify-items: center; margin: 0; padding: 3px; border-radiu
 .next small { color: inherit; }
 
 /* On a phone the figures come first, so that they're nearer the cards. */
-@media (width < 860px) {
+@media (width < 860px), (height < 480px) and (520px <= width < 1000px) {
   ol { order: -2; }
   p { order: -1; }
   svg { max-height: 130px; }

@@ -64,6 +64,8 @@ pub view Town(layout: Layout) {
 pub view Nightfall(layout: Layout) {
   <g class="nightfall">
     <rect y={layout.deck_y()} width="100%" height="100%"/>
-    <Street layout={layout}><path class="lamps" d={windows(layout)}/></Street>
+    if not layout.is_low() {
+      <Street layout={layout}><path class="lamps" d={windows(layout)}/></Street>
+    }
   </g>
 }

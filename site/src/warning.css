@@ -43,7 +43,7 @@ li span {
   white-space: nowrap;
 }
 
-@media (width < 860px) {
+@media (width < 860px), (height < 480px) and (520px <= width < 1000px) {
   section { gap: 2px; padding: 8px 10px; font-size: 13px; }
   h2 { font-size: 16px; }
 }
