@@ -1,5 +1,5 @@
 import test_tabs { css, open_tab, role }
-import ./helpers { dealt_lengths, lengths, shift }
+import ./helpers { dealt_lengths, encloses, lengths, shift }
 import ./recorded { recording, save }
 
 with test_tabs
@@ -60,6 +60,18 @@ test "the dialog warns of just those games that have steps and aren't won" {
     tab.click("New game")
     expect (saved, tab.has_text(role(:dialog), "Dealing ends the game")) == (saved, is_warned)
     tab.click("Cancel")
+  }
+}
+
+test "the warning is in view from each control that can deal, even if the dialog has to scroll" {
+  tab = open_tab("/")
+  tab.set_reduced_motion(true)
+  tab.resize(667, 300)
+  for button in ["Draw anyway", "New game"] { tab.click(button) }
+  for control in [css("[value=neap]"), "Deal number", "Deal"] {
+    tab.hover(control)
+    warning = tab.bounding_box(css("dialog strong", showing: "Dealing ends"))
+    expect (control, encloses(tab.bounding_box(role(:dialog)), warning)) == (control, true)
   }
 }
 
