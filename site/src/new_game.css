@@ -1,5 +1,16 @@
 h2 { outline: none; font-size: 26px; }
 
+/* It stays in view when a low window makes the dialog scroll. */
+.caution {
+  position: sticky;
+  top: 0;
+  z-index: 1;
+  padding: 8px 14px;
+  border-radius: 10px;
+  background: var(--night);
+  color: var(--alarm);
+}
+
 .levels { display: grid; gap: 8px; }
 
 .level {

@@ -43,6 +43,9 @@ pub view NewGame(on.close) {
       >
         "New game"
       </h2>
+      if session.is_worth_keeping {
+        <strong class="caution" role="alert">"Dealing ends the game that you're playing."</strong>
+      }
       <div class="levels" role="radiogroup" aria-label="Tides">
         for choice in Tides.all {
           <Level level={choice} is_chosen={@level == choice} on.choose={@level = choice}/>
@@ -55,9 +58,6 @@ pub view NewGame(on.close) {
       </div>
       <p class="muted">
         "Every deal can be won. The same tides and number give a friend the same cards."
-        if session.is_worth_keeping {
-          <strong>" Dealing ends the game that you're playing."</strong>
-        }
       </p>
       <footer>
         <button type="button" on.click={on.close()}>"Cancel"</button>
