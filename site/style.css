@@ -25,11 +25,11 @@ dialog {
   background: #14303d;
 }
 
-.dark button:not(.primary, .plain, .light *) {
+.dark button:not(.primary, .danger, .plain, .light *) {
   background: #21404f;
 }
 
-.dark button:not(.primary, .plain, .light *):enabled:hover {
+.dark button:not(.primary, .danger, .plain, .light *):enabled:hover {
   background: #2c5163;
 }
 

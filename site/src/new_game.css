@@ -3,11 +3,12 @@ h2 { outline: none; font-size: 26px; }
 /* It stays in view when a low window makes the dialog scroll. */
 .caution {
   position: sticky;
-  top: 0;
+  top: -24px;
   z-index: 1;
-  padding: 8px 14px;
-  border-radius: 10px;
+  margin-inline: -24px;
+  padding: 4px 24px;
   background: var(--night);
+  font-size: 13px;
   color: var(--alarm);
 }
 

@@ -80,3 +80,24 @@ test "Escape leaves the game and its placard as they were, and other keys wait f
   for key in ["u", "escape"] { tab.press(key) }
   expect tab.screen() == before and tab.is_focused("Start over")
 }
+
+test "a double click or tap doesn't agree, even if the button that does comes up under it" {
+  tab = open_tab("/")
+  tab.set_reduced_motion(true)
+  tab.resize(568, 420)
+  for button in ["Draw anyway", "Start over"] { tab.click(button) }
+  agree = tab.bounding_box("Erase and start over")
+  tab.press("escape")
+  ask = tab.bounding_box("Start over")
+  expect ask.overlaps(agree)
+  (x, y) = (max(agree.x - ask.x, 0.0) + 4.0, max(agree.y - ask.y, 0.0) + 4.0)
+  tab.point_at("Start over", x, y)
+  tab.double_click("Start over")
+  tab.click("Keep this game")
+  tab.finger_down("Start over", x, y)
+  tab.finger_up()
+  tab.finger_down("Erase and start over", ask.x + x - agree.x, ask.y + y - agree.y)
+  tab.finger_up()
+  tab.tap("Keep this game")
+  expect tab.is_visible("Trouble in hour 1")
+}
