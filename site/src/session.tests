@@ -84,6 +84,20 @@ test "a tab that has fallen behind warns of the game that a deal would end, and 
   expect tab.is_visible("Neap tides, deal 2") and tab.is_visible("Hour 0 of 24")
 }
 
+test "a double click on Deal doesn't erase the game that its first half caught up with" {
+  missed = save(:neap, "o6C - - - -")
+  tab = open_tab("/")
+  tab.set_reduced_motion(true)
+  tab.store(:local, "voyage", missed, is_heard: false)
+  tab.click("New game")
+
+  // The warning pushes the button down, and this point stays on it.
+  tab.point_at("Deal", 20.0, tab.bounding_box("Deal").height - 2.0)
+  tab.double_click("Deal")
+  expect tab.stored(:local, "voyage") == missed
+  expect tab.is_visible("Dealing ends the game that you're playing.")
+}
+
 test "a tab that has missed a new deal catches up, though neither game has a step" {
   tab = open_tab("/")
   dealt = save(:middling, "")
