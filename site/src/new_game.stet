@@ -61,7 +61,10 @@ pub view NewGame(on.close) {
       </p>
       <footer>
         <button type="button" on.click={on.close()}>"Cancel"</button>
-        <button class="primary">"Deal"</button>
+        // The first half of a double click may only just have brought up the warning.
+        <button class="primary" on.click={if event.click_count > 1 { event.prevent_default() }}>
+          "Deal"
+        </button>
       </footer>
     </form>
   </dialog.Dialog>
