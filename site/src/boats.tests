@@ -1,0 +1,43 @@
+import test_tabs { BrowserTab, css, open_tab, wait }
+import ./helpers { is_near, lengths, shift }
+import ./recorded { save }
+
+with test_tabs
+
+// This pays out nearly all the rope, and ends in hour 20, with the water about to rise to 9.
+const long_ropes = """
+  F1C o6F A4F o5A - A3B o5D o4F o3A - o3C o2B C3o B4A - A5F o3C - o3E B3A E2B - A5o F4A - C3o -
+  A6C o7C B3o F3o - C4A F2o D2o - o12D A6D A5C C3F - - - F2D o14F D4A - o14C D2E o13D -
+  o13B o12F E2A o11C - A7E E3A F3o A6F - - o14E - - C3o -
+  """
+
+// Lists the neighbors whose hulls overlap at the same depth, each pair by its left berth.
+fn touching(tab: BrowserTab) -> List<Int> {
+  hulls = tab.bounding_boxes(css(".hull"))
+  plates = tab.bounding_boxes(css(".nameplate rect"))
+  [0, 1, 2, 3, 4].filter(
+    left => hulls[left].overlaps(hulls[left + 1]) and is_near(plates[left].y, plates[left + 1].y)
+  )
+}
+
+test "a boat that hits both of its neighbors touches both" {
+  tab = open_tab("/")
+  shift(tab, "shell 6 + shell 5 on Fulmar", "Curlew")
+  tab.click("Draw anyway")
+  wait(2s)
+  expect tab.texts(css("#outcome p"))
+    == ["Bittern and Curlew collided. Curlew and Dunlin collided. Fulmar's rope snapped."]
+  expect touching(tab) == [1, 2]
+  hulls = tab.bounding_boxes(css(".hull"))
+  for berth in [0, 4] {
+    expect hulls.count(other => other.overlaps(hulls[berth])) == 1
+  }
+}
+
+test "a chain of four and a pair each lie together, with open water between them" {
+  tab = open_tab("/")
+  tab.store(:local, "voyage", save(:neap, "{long_ropes} o18C A5C F3A o17F -"))
+  wait(2s)
+  expect lengths(tab) == "16 14 18 14 14 18" and tab.is_visible("now 9")
+  expect touching(tab) == [0, 1, 2, 4]
+}
