@@ -1,6 +1,7 @@
 // The boats, each at the end of its rope.
 import ./fleet { Berth, boat_name }
 import ./game { Game }
+import ./hazards { Gap }
 import ./layout { Layout }
 
 // Each boat is drawn about the point where its rope ends, and is this wide at full size.
@@ -56,6 +57,17 @@ fn lurch(game: Game, berth: Berth) -> Int {
     :collision(left) if left + 1 == berth => -1
     else => 0
   })
+}
+
+// Neighbors that have collided lie at one depth, and have closed all the water between them. No
+// others come any closer than their berths.
+pub proof fn collided_boats_meet(game: Game, gap: Gap) {
+  claim if game.mishaps.has(:collision(gap)) {
+    boat_depth(game, gap) == boat_depth(game, gap + 1)
+      and lurch(game, gap) - lurch(game, gap + 1) == 2
+  } else {
+    lurch(game, gap) <= 0 <= lurch(game, gap + 1)
+  }
 }
 
 pub view Boat(game: Game, layout: Layout, berth: Berth) {

@@ -1,6 +1,9 @@
+import json
+import random
 import test_tabs { BrowserTab, css, open_tab, wait }
-import ./helpers { is_near, lengths, shift }
+import ./helpers { boat_names, encloses, is_near, lengths, shift }
 import ./recorded { save }
+import ./voyage { Voyage }
 
 with test_tabs
 
@@ -38,6 +41,52 @@ test "a chain of four and a pair each lie together, with open water between them
   tab = open_tab("/")
   tab.store(:local, "voyage", save(:neap, "{long_ropes} o18C A5C F3A o17F -"))
   wait(2s)
-  expect lengths(tab) == "16 14 18 14 14 18" and tab.is_visible("now 9")
+  expect lengths(tab) == "16 14 18 14 14 18" and tab.texts(css("#tide-table li"))[0] == "now 9"
   expect touching(tab) == [0, 1, 2, 4]
+}
+
+// Plays hour 20 at random, and keeps a save for each set of collisions that comes of it.
+fn wrecks() -> List<Text> {
+  start = json.decode<Voyage>(save(:neap, long_ropes))
+  position = start.game()
+  var rng = random.new(1), found = Map<List<Bool>, Text>()
+  for _ in 0..400 {
+    var played = copy start, game = copy position
+    for _ in 0..4 {
+      move = rng.choice(game.tableau.moves()) else break
+      expect game.shift(move)
+      played.steps.push(:shift(move))
+    }
+
+    played.steps.push(:draw)
+    found[List.filled_by(5, gap => game.warning().has(:collision(gap)))] = json.encode(played)
+  }
+
+  expect found.size >= 15 and found.has(List.filled(5, true))
+  found.values()
+}
+
+test "just the pairs that the placard names touch, and every nameplate can be read" {
+  set_time_limit(4m)
+  (width, height) = each((320, 568), (640, 800), (667, 375), (1920, 1080))
+  tab = open_tab("/")
+  tab.set_reduced_motion(true)
+  tab.resize(width, height)
+  wait(1s)
+
+  // A rope of 42 fathoms shrinks the scale, which brings the other boats up near the placard.
+  for saved in wrecks() + [save(:neap, "F0A o6A D1A E0A -")] {
+    tab.store(:local, "voyage", saved)
+    said = tab.texts(css("#outcome p")).join("")
+    expect touching(tab) == [0, 1, 2, 3, 4].filter(
+      left => said.contains("{boat_names[left]} and {boat_names[left + 1]} collided.")
+    )
+    (harbor, placard) = (tab.bounding_box(css("#harbor")), tab.bounding_box(css("#outcome")))
+    plates = tab.bounding_boxes(css(".nameplate rect"))
+    for berth, print in tab.bounding_boxes(css(".nameplate text")) {
+      expect encloses(plates[berth], print) and encloses(harbor, print)
+      expect plates.count(plate => plate.overlaps(plates[berth])) == 1
+      expect not placard.overlaps(print)
+    }
+  }
 }
