@@ -46,6 +46,7 @@ These hold for every shuffle and every sequence of steps.
 - The stock's order can't sway the pilot: two games that look the same get the same advice.
 - A tab's change is only written if the saved game that it finds has the deal and the steps that the tab showed. That every button goes through this check, and that the tab then catches up, is only tested.
 - The function that starts a game over is only ever called after a yes to a question.
+- Neighbors that have collided are given the same depth and places side by side, and no others are moved toward each other. Turning that into pixels is only tested.
 - Logging a win counts its deal once, keeps its fewest moves, and loses no other win.
 
 The proofs don't cover which function a click calls, the browser's storage, or what's drawn. They take the cards' suits and values, the tide tables and each level's moves an hour as given. Taking a step in a position is proved never to panic, but the rest is about calls that return, so it doesn't say that dealing or a hint always finishes.
@@ -64,6 +65,7 @@ A save's steps are checked as it's read, and one that isn't allowed is dropped. 
 - That cards which are put on a rope or its bollard join that rope, or stay where they were.
 - That no button erases a game that has steps and isn't won without a warning, even by a double click or a second Enter.
 - That a phone held sideways needs no scrolling, through a whole game at two sizes, and in four positions at six.
+- That just the pairs of boats which the placard names are drawn touching, and that no nameplate is covered by another or by the placard, at four sizes of window.
 - That a deal's number gives the cards that it always has, for 42 numbers on each level, and that a win saved on each level still replays.
 - That a hint's moves are legal, and clear the warning. A hint gets you through the next draw, but once you've left the pilot's course, it may lead to a loss later.
 

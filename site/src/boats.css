@@ -32,5 +32,4 @@
 .nameplate rect { fill: #0b1e28c0; transition: fill var(--glide); }
 .nameplate text { fill: var(--paper); font: italic 16px var(--font-heading); text-anchor: middle; }
 .nameplate tspan { font: 700 16px var(--font-sans); }
-.compact .nameplate text { font-size: 12px; }
 .warned .nameplate rect, .wrecked .nameplate rect { fill: #b5382a; }

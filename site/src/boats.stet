@@ -1,11 +1,16 @@
 // The boats, each at the end of its rope.
-import ./fleet { Berth, boat_name }
+import ./fleet { Berth, boat_name, fleet_size }
 import ./game { Game }
 import ./hazards { Gap }
 import ./layout { Layout }
 
 // Each boat is drawn about the point where its rope ends, and is this wide at full size.
 const beam = 116.0
+
+// Hulls that are this far apart touch, however they heel and bob.
+const rafted_spacing = 102.0
+
+const roomy_plate_width = 96.0
 
 table hull(berth: Berth) -> Str {
   0 or 3 => "M-58 20Q0 30 58 18Q54 38 40 46H-44Q-56 38 -58 20z"
@@ -36,27 +41,34 @@ table mast_x(berth: Berth) -> F64 {
   else        => -50.0
 }
 
+// Boats that are linked by collisions lie side by side. One that has hit nothing is its own raft.
+data Raft { first: Berth, last: Berth }
+
+fn raft_of(game: Game, berth: Berth) -> Raft {
+  var first = berth, last = berth
+  while first > 0 and game.mishaps.has(:collision(first - 1)) { first -= 1 }
+  while last < fleet_size - 1 and game.mishaps.has(:collision(last)) { last += 1 }
+  Raft { first, last }
+}
+
 // How many fathoms down a boat is drawn. It stays afloat while its rope is being worked on, however
-// short that is. It drifts off if the rope snaps, and comes alongside a boat that it has hit.
+// short that is. It drifts off if the rope snaps, and comes alongside the deepest boat of its raft.
 fn boat_depth(game: Game, berth: Berth) -> Int {
-  var depth = max(game.tableau.length(berth), game.drop())
-  for mishap in game.mishaps.filter(it => it.involves(berth)) {
-    depth = max(depth, match mishap {
-      :snap(_) => game.drop() + 2
-      :collision(left) => max(game.tableau.length(left), game.tableau.length(left + 1))
-    })
+  raft = raft_of(game, berth)
+  var depth = game.drop()
+  for member in raft.first..=raft.last {
+    is_adrift = game.mishaps.has(:snap(member))
+    depth = max(depth, if is_adrift { game.drop() + 2 } else { game.tableau.length(member) })
   }
 
   depth
 }
 
-// This is 1 for a boat that has swung into the one on its right, and -1 for the one on its left.
+// How far a boat has swung to the right, toward the middle of its raft. The unit is half of the
+// water that's between two hulls at their berths.
 fn lurch(game: Game, berth: Berth) -> Int {
-  game.mishaps.sum(mishap => match mishap {
-    :collision(left) if left == berth => 1
-    :collision(left) if left + 1 == berth => -1
-    else => 0
-  })
+  raft = raft_of(game, berth)
+  (raft.last - berth) - (berth - raft.first)
 }
 
 // Neighbors that have collided lie at one depth, and have closed all the water between them. No
@@ -73,10 +85,13 @@ pub proof fn collided_boats_meet(game: Game, gap: Gap) {
 pub view Boat(game: Game, layout: Layout, berth: Berth) {
   live length = game.tableau.length(berth)
   live scale = min(if layout.is_low() { 0.5 } else { 1.0 }, layout.berth_width() * 0.92 / beam)
-  live clearance = (layout.berth_width() - 0.9 * beam * @scale) / 2.0
+  live clearance = (layout.berth_width() - rafted_spacing * @scale) / 2.0
   live x = layout.berth_x(berth) + F64(lurch(game, berth)) * @clearance
   live y = layout.depth_y(boat_depth(game, berth))
   live is_adrift = game.mishaps.has(:snap(berth))
+  live raft = raft_of(game, berth)
+  live is_rafted = @raft.first < @raft.last
+  live room = if @is_rafted { rafted_spacing * @scale } else { layout.berth_width() }
 
   if not @is_adrift {
     <path
@@ -89,11 +104,19 @@ pub view Boat(game: Game, layout: Layout, berth: Berth) {
     class="boat berth-{berth}"
     class.warned={game.warning().any(hazard => hazard.involves(berth))}
     class.wrecked={game.mishaps.any(mishap => mishap.involves(berth))}
-    class.compact={layout.is_compact()}
     style.translate="{@x}px {@y}px"
   >
-    <g transform="scale({@scale})"><Craft berth={berth}/></g>
-    <Nameplate berth={berth} length={@length} top={52.0 * @scale} is_compact={layout.is_compact()}/>
+    // One that drifts off alone is drawn smaller, so that it doesn't heel into a neighbor.
+    <g transform="scale({if @is_adrift and not @is_rafted { 0.9 * @scale } else { @scale }})">
+      <Craft berth={berth}/>
+    </g>
+    <Nameplate
+      berth={berth}
+      length={@length}
+      top={52.0 * @scale}
+      room={@room}
+      is_compact={layout.is_compact()}
+    />
   </g>
 }
 
@@ -110,13 +133,17 @@ view Craft(berth: Berth) {
   <path class="wake" d="M-56 46q7 -3 14 0t14 0t14 0t14 0t14 0t14 0t14 0t14 0"/>
 }
 
-view Nameplate(berth: Berth, length: Int, top: F64, is_compact: Bool) {
+// `room` is how far it is to the nearest other plate, from middle to middle.
+view Nameplate(berth: Berth, length: Int, top: F64, room: F64, is_compact: Bool) {
   <g class="nameplate" transform="translate(0 {top})">
-    if is_compact {
-      <rect x="-24" width="48" height="35" rx="8"/>
-      <text y="13">"{boat_name(berth)} " <tspan x="0" y="30">"{length}"</tspan></text>
+    if is_compact or room <= roomy_plate_width {
+      width = min(48.0, room - 1.0)
+      <rect x={-width / 2.0} width={width} height="35" rx="8"/>
+      <text y="13" style.font-size="{min(12.0, width * 0.28)}px">
+        "{boat_name(berth)} " <tspan x="0" y="30">"{length}"</tspan>
+      </text>
     } else {
-      <rect x="-48" y="2" width="96" height="26" rx="13"/>
+      <rect x={-roomy_plate_width / 2.0} y="2" width={roomy_plate_width} height="26" rx="13"/>
       <text y="21">"{boat_name(berth)} " <tspan dx="3">"{length}"</tspan></text>
     }
   </g>

@@ -27,6 +27,12 @@ h2 { font-size: clamp(22px, 4vw, 30px); }
 
 div { display: flex; justify-content: center; gap: 8px; margin-top: 4px; }
 
+/* On a narrow screen, a long list of mishaps mustn't push it down over the nameplates. */
+@media (width < 640px) {
+  .lost { top: 4px; gap: 2px; padding: 10px; }
+  .lost p { font-size: 13px; line-height: 1.25; }
+}
+
 /* On a phone that's held sideways it would hide the boats, so it takes the warning's place. */
 @media (height < 480px) and (520px <= width < 1000px) {
   section { position: static; z-index: auto; gap: 2px; width: auto; margin: 0; padding: 10px; }
