@@ -45,7 +45,7 @@ These hold for every shuffle and every sequence of steps.
 - A hint only gives up when no legal moves within the hour would clear the warning.
 - The stock's order can't sway the pilot: two games that look the same get the same advice.
 - A tab's change is only written if the saved game that it finds has the deal and the steps that the tab showed. That every button goes through this check, and that the tab then catches up, is only tested.
-- Starting over only ever follows a yes to a question. What the question says, and New game's warning, are only tested.
+- The step that starts a game over only ever follows a yes to a question. That the button has no other way to erase a game is only tested, as are the question's words and New game's warning.
 - Neighbors that have collided are given the same depth and places side by side, and no others are moved toward each other. Turning that into pixels is only tested.
 - Logging a win counts its deal once, keeps its fewest moves, and loses no other win.
 
