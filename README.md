@@ -24,6 +24,16 @@ It's written in Stet, whose pages are experimental. This one has been tried only
 
 Without the coil, rope could never be taken in on a rising tide, and the limit on moves makes it pay to read the tide table.
 
+## Looking ahead, and finding the way back
+
+- Each coming hour in the tide table counts the boats that would snap or collide then, if the ropes stayed as they are. A boat counts once, and each hour is judged alone. A finished game has no counts.
+- Choosing an hour, by a press or by the left and right arrows, shows it on the dashed line, the swings and the slack signs. Beyond +1, an *outlook* lists its hazards. The harbor warning, the red nameplates and the Draw button always speak of the next draw.
+- The choice costs no move, and leaves held cards held. It returns to +1 when the hour changes, on any deal, and on a reload. Each tab has its own.
+- An hour is a *dead end* if no legal moves from its start could clear the warning. The page says so for the whole of that hour, and so does Hint. Wasting moves doesn't make one.
+- A dead end and a lost game offer **Go back to hour N**, the latest hour from whose start, as it was played, taking every hint wins. Only finding N, and dealing, use the stock's order.
+- Steps that Undo, Take back the draw or Go back removed wait for **Redo**, which retakes one at a time, like any other step. Taking the next of them by hand keeps the rest. Any other step that's allowed drops them all, as do Start over and a deal.
+- Waiting steps are part of the game. They're saved, tabs share them, and New game warns of them.
+
 ## Limits
 
 - A browser that's killed may lose its last minute of play, with any win in it.
