@@ -1,7 +1,7 @@
 // One game: the hours, the moves that each allows, the harbor warning, and how it all ends.
 import json { Json }
 import random
-import ./fleet { Berth, fleet_size }
+import ./fleet { Berth, berths, fleet_size }
 import ./hazards { Gap, Hazard, swinging_room }
 import ./tableau { Move, Tableau }
 import ./tides { Hour, Tides, last_hour }
@@ -74,13 +74,20 @@ pub fn Game.is_over(self) -> Bool {
   @is_won() or @is_lost()
 }
 
-spec fn Game.next_slack(self, berth: Int) -> Int {
-  @tableau.ropes[berth].sum(card => card.value()) - @tides.drop(@hour() + 1)
+spec fn Game.slack_at(self, berth: Int, hour: Hour) -> Int {
+  @tableau.ropes[berth].sum(card => card.value()) - @tides.drop(hour)
 }
 
-spec fn Game.would_hit(self, berth: Int, neighbor: Int) -> Bool {
+spec fn Game.would_hit(self, berth: Int, neighbor: Int, hour: Hour) -> Bool {
   0 <= neighbor < fleet_size
-    and max(@next_slack(berth), 0) + max(@next_slack(neighbor), 0) > swinging_room
+    and max(@slack_at(berth, hour), 0) + max(@slack_at(neighbor, hour), 0) > swinging_room
+}
+
+// README.md's rule for one boat. It mustn't call `hazards.find`, which is checked against it.
+spec fn Game.is_in_danger(self, berth: Berth, hour: Hour) -> Bool {
+  @slack_at(berth, hour) < 0
+    or @would_hit(berth, berth - 1, hour)
+    or @would_hit(berth, berth + 1, hour)
 }
 
 // The harbor warning.
@@ -88,18 +95,21 @@ pub fn Game.warning(self) -> List<Hazard> {
   // It names every boat that would snap or collide at the next step, and no other.
   claim if not @is_over() {
     every berth: Berth {
-      result.any(hazard => hazard.involves(berth))
-        == (@next_slack(berth) < 0 or @would_hit(berth, berth - 1) or @would_hit(berth, berth + 1))
+      result.any(hazard => hazard.involves(berth)) == @is_in_danger(berth, @hour() + 1)
     }
   }
 
   // It gives the right reason too.
   claim if not @is_over() {
-    every berth: Berth { result.has(:snap(berth)) == (@next_slack(berth) < 0) }
+    every berth: Berth {
+      result.has(:snap(berth)) == (@slack_at(berth, @hour() + 1) < 0)
+    }
   }
 
   claim if not @is_over() {
-    every gap: Gap { result.has(:collision(gap)) == @would_hit(gap, gap + 1) }
+    every gap: Gap {
+      result.has(:collision(gap)) == @would_hit(gap, gap + 1, @hour() + 1)
+    }
   }
 
   // It says nothing twice, and nothing at all once the game is over.
@@ -108,6 +118,34 @@ pub fn Game.warning(self) -> List<Hazard> {
 
   if @is_over() { return [] }
   hazards.find(@tableau.lengths(), @next_drop())
+}
+
+// What the water of any hour would do to the ropes as they are now, whatever came before it.
+pub fn Game.outlook(self, hour: Hour) -> List<Hazard> {
+  // It names just the boats that would snap or collide then, each for the right reason, and once.
+  claim every berth: Berth {
+    result.any(hazard => hazard.involves(berth)) == @is_in_danger(berth, hour)
+  }
+
+  claim every berth: Berth { result.has(:snap(berth)) == (@slack_at(berth, hour) < 0) }
+  claim every gap: Gap {
+    result.has(:collision(gap)) == @would_hit(gap, gap + 1, hour)
+  }
+
+  claim every hazard: Hazard { result.count_of(hazard) <= 1 }
+
+  // No hour looks safe that isn't, and the next one never contradicts the harbor warning.
+  claim result.is_empty() == is_moored(@tableau, @tides.drop(hour))
+  claim if not @is_over() and hour == @hour() + 1 { result == @warning() }
+
+  hazards.find(@tableau.lengths(), @tides.drop(hour))
+}
+
+pub fn Game.boats_in_danger(self, hour: Hour) -> Int {
+  claim result == berths.count(berth => @is_in_danger(berth, hour))
+
+  found = @outlook(hour)
+  berths.count(berth => found.any(hazard => hazard.involves(berth)))
 }
 
 pub fn Game.can_move(self) -> Bool { @moves_left > 0 and not @is_over() }

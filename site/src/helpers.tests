@@ -21,6 +21,8 @@ pub fn lengths(tab: BrowserTab) -> Text { tab.texts(css(".nameplate tspan")).joi
 
 pub fn warnings(tab: BrowserTab) -> List<Text> { tab.texts(css("#warning li")) }
 
+pub fn counts(tab: BrowserTab) -> Text { tab.texts(css("#tide-table .count")).join(" ") }
+
 pub fn prompt_shown(tab: BrowserTab) -> Text { tab.texts(css("#prompt")).join("") }
 
 pub fn is_near(a: F64, b: F64) -> Bool { (a - b).abs() < 1.0 }

@@ -16,6 +16,10 @@ li { display: grid; justify-items: center; margin: 0; padding: 3px; border-radiu
 .next { background: var(--brass); color: var(--night); }
 .next small { color: inherit; }
 
+.count { display: flex; align-items: center; gap: 2px; padding: 0 3px; border-radius: 7px; background: #b5382a; color: var(--paper); font-size: 12px; line-height: 14px; }
+.count :global(svg) { width: 10px; height: 10px; }
+.count.clear { background: var(--night); color: var(--calm); }
+
 /* On a phone the figures come first, so that they're nearer the cards. */
 @media (width < 860px), (height < 480px) and (520px <= width < 1000px) {
   ol { order: -2; }

@@ -1,4 +1,5 @@
 // The day's two tides as a curve, and the drops of the coming hours as figures.
+import icons { Icon }
 import ./game { Game }
 import ./tides { Hour, Tides, hours_in_a_tide, last_hour }
 
@@ -27,11 +28,25 @@ pub view TideChart(game: Game) {
             if ahead == 0 { "now " } else { "+{ahead} " }
           </small>
           <b>"{game.tides.drop(game.hour() + ahead)}"</b>
+          if ahead > 0 and not game.is_over() {
+            <Count boats={game.boats_in_danger(game.hour() + ahead)}/>
+          }
         </li>
       }
     </ol>
-    <p>"Fathoms of rope that each hour needs."</p>
+    <p>
+      "Fathoms of rope that each hour needs"
+      if game.is_over() { "." } else { ", and how many boats would be in danger." }
+    </p>
   </section>
+}
+
+view Count(boats: Int) {
+  <span class="count" class.clear={boats == 0}>
+    " "
+    <Icon name={if boats == 0 { icons.check } else { icons.triangle_alert }}/>
+    "{boats}"
+  </span>
 }
 
 view Curve(day: Tides, now: Hour) {
