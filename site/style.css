@@ -12,6 +12,9 @@
   --calm: #9fdcc8;
   --mist: #a9c0c8;
 
+  /* Brass is the next hour's color, and this is any later one's. */
+  --later: #d7bdff;
+
   /* How cards and boats travel, and how the water does. */
   --glide: 320ms cubic-bezier(0.3, 0.7, 0.3, 1);
   --swell: 900ms ease-in-out;

@@ -47,8 +47,14 @@ aside {
   font: italic 15px / 1.35 var(--font-heading);
 }
 
+.notices {
+  display: grid;
+  gap: 6px;
+}
+
 footer {
   display: flex;
+  order: 2;
   gap: 6px;
   margin-top: auto;
 }

@@ -6,8 +6,9 @@ import ./keys
 import ./new_game { NewGame }
 import ./outcome { Outcome }
 import ./session
+import ./spyglass
 import ./tide_chart { TideChart }
-import ./warning { Warning }
+import ./warning { Outlook, Warning }
 
 // Start over erases nothing until the player has agreed.
 claim before session.start_over() { dialog.confirm returned true }
@@ -29,8 +30,13 @@ view Page() {
     <aside>
       if session.game.is_over() { <Outcome on.new_game={@is_choosing_deal = true}/> }
       <Helm/>
-      if not session.game.is_over() { <Warning game={session.game}/> }
       <TideChart game={session.game}/>
+      if not session.game.is_over() {
+        <div class="notices">
+          <Warning game={session.game}/>
+          if spyglass.ahead > 1 { <Outlook game={session.game} ahead={spyglass.ahead}/> }
+        </div>
+      }
       <footer>
         <button on.click={@is_reading_help = true}>"How to play"</button>
         <button on.click={@is_choosing_deal = true}>"New game"</button>

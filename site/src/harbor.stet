@@ -12,6 +12,7 @@ import ./layout { Layout }
 import ./quay { Gauge, PileNames, Quay, Water }
 import ./session
 import ./sky { Sky, light_at }
+import ./spyglass
 import ./town { Nightfall, Town }
 
 pub view Harbor() {
@@ -43,7 +44,7 @@ view Scenery(game: Game, layout: Layout) {
     <PileNames layout={layout}/>
     <Gauge layout={layout}/>
     if game.is_won() { <Bunting layout={layout}/> }
-    if not game.is_over() { <Forecast game={game} layout={layout}/> }
+    if not game.is_over() { <Forecast game={game} layout={layout} ahead={spyglass.ahead}/> }
     <g>
       for berth in 0..fleet_size { <Boat game={game} layout={layout} berth={berth}/> }
     </g>

@@ -23,6 +23,14 @@ pub fn warnings(tab: BrowserTab) -> List<Text> { tab.texts(css("#warning li")) }
 
 pub fn counts(tab: BrowserTab) -> Text { tab.texts(css("#tide-table .count")).join(" ") }
 
+pub fn hour_button(ahead: Int) -> Text { css("#tide-table li:nth-child({ahead + 1}) button") }
+
+pub fn chosen(tab: BrowserTab) -> Text {
+  tab.texts(css("#tide-table [aria-pressed=true] small")).join(" ")
+}
+
+pub fn outlook(tab: BrowserTab) -> List<Text> { tab.texts(css("#outlook h2, #outlook li")) }
+
 pub fn prompt_shown(tab: BrowserTab) -> Text { tab.texts(css("#prompt")).join("") }
 
 pub fn is_near(a: F64, b: F64) -> Bool { (a - b).abs() < 1.0 }

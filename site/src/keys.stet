@@ -2,9 +2,10 @@
 import widgets/shortcuts { Command }
 import ./carrying
 import ./session
+import ./spyglass
 import ./tableau { Pile }
 
-pub type Order = reach(Pile) | draw | undo | hint | let_go
+pub type Order = reach(Pile) | draw | undo | hint | look(hours: Int) | let_go
 
 pub const commands: List<Command<Order>> = [
   Command { id: :reach(:rope(0)), label: "Avocet", keys: "1" },
@@ -17,6 +18,8 @@ pub const commands: List<Command<Order>> = [
   Command { id: :draw, label: "Draw", keys: "d" },
   Command { id: :undo, label: "Undo", keys: "u" },
   Command { id: :hint, label: "Hint", keys: "h" },
+  Command { id: :look(1), label: "Look later", keys: "right" },
+  Command { id: :look(-1), label: "Look sooner", keys: "left" },
   Command { id: :let_go, label: "Let go", keys: "escape" },
 ]
 
@@ -28,12 +31,13 @@ pub fn press(event: KeyEvent) {
   order = @listener.press(event, commands) else return
 
   // A stray key mustn't take away the cards that are being dragged.
-  if carrying.offset is not none and order != :let_go { return }
+  if carrying.offset is not none and order is not (:let_go | :look(_)) { return }
   match order {
     :reach(pile) => session.reach(pile)
     :draw => session.draw()
     :undo => session.undo()
     :hint => session.ask_pilot()
+    :look(hours) => spyglass.look(spyglass.ahead + hours)
     :let_go => session.let_go()
   }
 }

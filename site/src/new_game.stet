@@ -2,6 +2,7 @@
 import locale
 import widgets/dialog
 import ./session
+import ./spyglass
 import ./tides { Tides }
 import ./voyage { DealNumber }
 
@@ -27,6 +28,7 @@ pub view NewGame(on.close) {
 
     // A tab that had to catch up keeps the dialog open, which warns of a game worth keeping.
     if not session.begin(voyage.deal(@level, chosen)) { return }
+    spyglass.lower()
     on.close()
 
     // On a phone, the button that opens this dialog is a long way below the warning and the cards.

@@ -1,9 +1,9 @@
-// The day's two tides as a curve, and the drops of the coming hours as figures.
+// The day's two tides as a curve, and the coming hours as figures, any of which can be looked at.
 import icons { Icon }
 import ./game { Game }
+import ./spyglass
 import ./tides { Hour, Tides, hours_in_a_tide, last_hour }
-
-const hours_listed = 7
+import ./words
 
 fn hour_x(hour: Hour) -> Int { 6 + hour * 12 }
 
@@ -20,16 +20,13 @@ pub view TideChart(game: Game) {
       <h2>"Tide table"</h2>
       <span>"Hour {game.hour()} of {last_hour}"</span>
     </header>
-    <Curve day={game.tides} now={game.hour()}/>
-    <ol aria-label="Fathoms down to the water">
-      for ahead in 0..min(hours_listed, last_hour - game.hour() + 1) {
-        <li class.next={ahead == 1}>
-          <small>
-            if ahead == 0 { "now " } else { "+{ahead} " }
-          </small>
-          <b>"{game.tides.drop(game.hour() + ahead)}"</b>
-          if ahead > 0 and not game.is_over() {
-            <Count boats={game.boats_in_danger(game.hour() + ahead)}/>
+    <ol aria-label="Fathoms down to the water, hour by hour">
+      for ahead in 0..=spyglass.reach {
+        <li>
+          if ahead == 0 or game.is_over() {
+            <div class="hour"><Figures game={game} ahead={ahead}/></div>
+          } else {
+            <ComingHour game={game} ahead={ahead}/>
           }
         </li>
       }
@@ -38,15 +35,34 @@ pub view TideChart(game: Game) {
       "Fathoms of rope that each hour needs"
       if game.is_over() { "." } else { ", and how many boats would be in danger." }
     </p>
+    <Curve day={game.tides} now={game.hour()}/>
   </section>
 }
 
-view Count(boats: Int) {
-  <span class="count" class.clear={boats == 0}>
-    " "
-    <Icon name={if boats == 0 { icons.check } else { icons.triangle_alert }}/>
-    "{boats}"
-  </span>
+view Figures(game: Game, ahead: Int) {
+  <small>
+    if ahead == 0 { "now " } else { "+{ahead} " }
+  </small>
+  <b>"{game.tides.drop(game.hour() + ahead)} "</b>
+}
+
+view ComingHour(game: Game, ahead: Int) {
+  hour = game.hour() + ahead
+  boats = game.boats_in_danger(hour)
+  needs = words.fathoms(game.tides.drop(hour))
+
+  <button
+    class="hour plain"
+    class.later={ahead > 1}
+    aria-label="+{ahead}, hour {hour}: {needs}, {boats.with_noun("boat", "boats")} in danger"
+    aria-pressed={ahead == spyglass.ahead}
+    on.click={spyglass.look(ahead)}
+  >
+    <Figures game={game} ahead={ahead}/>
+    <span class="count" class.clear={boats == 0}>
+      <Icon name={if boats == 0 { icons.check } else { icons.triangle_alert }}/>"{boats}"
+    </span>
+  </button>
 }
 
 view Curve(day: Tides, now: Hour) {

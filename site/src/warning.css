@@ -14,6 +14,10 @@ section {
   --tone: var(--calm);
 }
 
+#outlook {
+  --tone: var(--later);
+}
+
 h2 {
   display: flex;
   align-items: center;

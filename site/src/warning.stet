@@ -1,4 +1,4 @@
-// The harbor warning, as a notice.
+// The harbor warning and a later hour's outlook, as notices.
 import icons { Icon }
 import ./game { Game }
 import ./words
@@ -17,11 +17,32 @@ pub view Warning(game: Game) {
     } else {
       <ul>
         for at, hazard in game.warning() key at {
-          <li>
-            <strong>"{words.threat(hazard)} "</strong><span>{words.margin(game, hazard)}</span>
-          </li>
+          <Line threat={words.threat(hazard, "will")} margin={words.margin(game, hazard, game.next_drop())}/>
         }
       </ul>
     }
   </section>
+}
+
+pub view Outlook(game: Game, ahead: Int) {
+  hour = game.hour() + ahead
+  drop = game.tides.drop(hour)
+  found = game.outlook(hour)
+  <section id="outlook" role="status" aria-label="Outlook">
+    <h2><Icon name={icons.telescope}/>"Outlook for hour {hour}"</h2>
+    <p>"In {ahead} draws, the water is {words.fathoms(drop)} down."</p>
+    if found.is_empty() {
+      <strong>"Every boat would ride safely."</strong>
+    } else {
+      <ul>
+        for at, hazard in found key at {
+          <Line threat={words.threat(hazard, "would")} margin={words.margin(game, hazard, drop)}/>
+        }
+      </ul>
+    }
+  </section>
+}
+
+view Line(threat: Str, margin: Str) {
+  <li><strong>"{threat} "</strong><span>{margin}</span></li>
 }

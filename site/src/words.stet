@@ -6,10 +6,11 @@ import ./tableau { Grip, Move, Pile, Tableau }
 
 pub fn fathoms(count: Int) -> Text { count.with_noun("fathom", "fathoms") }
 
-pub fn threat(hazard: Hazard) -> Text {
+// The next draw's hazards "will" happen, and a later hour's only "would".
+pub fn threat(hazard: Hazard, verb: Str) -> Text {
   match hazard {
-    :snap(berth) => "{boat_name(berth)} will snap"
-    :collision(left) => "{boat_name(left)} and {boat_name(left + 1)} will collide"
+    :snap(berth) => "{boat_name(berth)} {verb} snap"
+    :collision(left) => "{boat_name(left)} and {boat_name(left + 1)} {verb} collide"
   }
 }
 
@@ -20,12 +21,12 @@ pub fn mishap(hazard: Hazard) -> Text {
   }
 }
 
-// Says by how much the ropes are wrong.
-pub fn margin(game: Game, hazard: Hazard) -> Text {
+// Says by how much the ropes are wrong for this drop.
+pub fn margin(game: Game, hazard: Hazard, drop: Int) -> Text {
   lengths = game.tableau.lengths()
   match hazard {
-    :snap(berth) => "{game.next_drop() - lengths[berth]} short"
-    :collision(gap) => "{shared_slack(lengths, game.next_drop(), gap) - swinging_room} over"
+    :snap(berth) => "{drop - lengths[berth]} short"
+    :collision(gap) => "{shared_slack(lengths, drop, gap) - swinging_room} over"
   }
 }
 
