@@ -40,12 +40,18 @@ section {
 }
 
 button {
+  gap: 4px;
   height: 42px;
-  padding-inline: 12px;
+  padding-inline: 6px;
 }
 
+/* Where four buttons are a squeeze, "Draw anyway" takes two lines. */
 .draw {
   flex: 1;
+  min-width: 0;
+  padding-block: 0;
+  line-height: 1.1;
+  white-space: normal;
   font-weight: 700;
 }
 
@@ -70,7 +76,7 @@ button {
   #prompt { min-height: 3lh; }
   .token { width: 10px; height: 10px; }
   #moves-left, .buttons { gap: 4px; }
-  button { padding-inline: 6px; font-size: 13px; }
-  button:not(.draw) { min-width: 22%; }
+  button { padding-inline: 2px; font-size: 13px; }
+  button:not(.draw) { min-width: 20%; }
   button :global(svg) { display: none; }
 }

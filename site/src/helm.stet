@@ -27,6 +27,9 @@ pub view Helm() {
       <button disabled={session.current.steps.is_empty()} on.click={session.undo()}>
         <Icon name={icons.undo_2}/>"Undo"
       </button>
+      <button disabled={session.current.waiting.is_empty()} on.click={session.redo()}>
+        <Icon name={icons.redo_2}/>"Redo"
+      </button>
       <button disabled={session.game.is_over()} on.click={session.ask_pilot()}>
         <Icon name={icons.compass}/>"Hint"
       </button>

@@ -5,7 +5,7 @@ import ./session
 import ./spyglass
 import ./tableau { Pile }
 
-pub type Order = reach(Pile) | draw | undo | hint | look(hours: Int) | let_go
+pub type Order = reach(Pile) | draw | undo | redo | hint | look(hours: Int) | let_go
 
 pub const commands: List<Command<Order>> = [
   Command { id: :reach(:rope(0)), label: "Avocet", keys: "1" },
@@ -17,6 +17,7 @@ pub const commands: List<Command<Order>> = [
   Command { id: :reach(:coil), label: "The coil", keys: "c" },
   Command { id: :draw, label: "Draw", keys: "d" },
   Command { id: :undo, label: "Undo", keys: "u" },
+  Command { id: :redo, label: "Redo", keys: "r" },
   Command { id: :hint, label: "Hint", keys: "h" },
   Command { id: :look(1), label: "Look later", keys: "right" },
   Command { id: :look(-1), label: "Look sooner", keys: "left" },
@@ -36,6 +37,7 @@ pub fn press(event: KeyEvent) {
     :reach(pile) => session.reach(pile)
     :draw => session.draw()
     :undo => session.undo()
+    :redo => session.redo()
     :hint => session.ask_pilot()
     :look(hours) => spyglass.look(spyglass.ahead + hours)
     :let_go => session.let_go()

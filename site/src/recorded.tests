@@ -73,6 +73,12 @@ pub fn save(level: Tides, steps: Str) -> Text {
   "\{\"deal\":\{{deal}},\"steps\":[{steps.words().list().map(saved_step).join(",")}]}"
 }
 
+// The same, with steps that wait for Redo.
+pub fn save_with_waiting(level: Tides, steps: Str, waiting: Str) -> Text {
+  start = save(level, steps).strip_suffix("}") else panic("a save is an object")
+  "{start},\"waiting\":[{waiting.words().list().map(saved_step).join(",")}]}"
+}
+
 fn saved_step(step: Str) -> Text {
   if step == "-" { return `"draw"` }
   grip = "\"pile\":{saved_pile(step[0])},\"start\":{step[1..step.size - 1]}"

@@ -19,8 +19,8 @@ pub live current = @saved.value
 pub live game = @current.game()
 pub live logged = @saved_wins.value
 
-// That includes a lost game, since Undo can rescue it.
-pub live is_worth_keeping = not @current.steps.is_empty() and not @game.is_won()
+// That includes a lost game, since Undo can rescue it, and one whose steps all wait for Redo.
+pub live is_worth_keeping = @current.steps.size + @current.waiting.size > 0 and not @game.is_won()
 
 // Held cards stay in their pile until they're put down, so letting go has nothing to undo.
 pub var held: Grip? = none
@@ -78,16 +78,25 @@ pub fn put_on(to: Pile) {
 }
 
 pub fn draw() {
-  if play(:draw) and @game.is_won() {
-    win = Win { deal: @current.deal, moves: @current.move_count() }
-    @saved_wins.change(it => it.record(win))
-  }
+  if play(:draw) { log_any_win() }
+}
+
+fn log_any_win() {
+  if not @game.is_won() { return }
+  win = Win { deal: @current.deal, moves: @current.move_count() }
+  @saved_wins.change(it => it.record(win))
 }
 
 pub fn undo() {
   var earlier = copy @current
   earlier.undo()
   _ = change_to(earlier)
+}
+
+pub fn redo() {
+  var later = copy @current
+  was_waiting = later.redo()
+  if change_to(later) and was_waiting { log_any_win() }
 }
 
 // Returns false if this tab had to catch up instead.
@@ -143,6 +152,7 @@ fn change_to(changed: Voyage) -> Bool {
 // A tab may only write over the very game that it showed.
 fn overwrite(edit stored: Voyage, seen: Voyage, changed: Voyage) {
   proved require stored.deal == seen.deal and stored.steps == seen.steps
+  proved require stored.waiting == seen.waiting
 
   stored = changed
 }

@@ -1,6 +1,6 @@
 import test_tabs { BrowserTab, css, open_blank_tab, open_tab }
 import ./helpers { dealt_lengths, lengths, prompt_shown, shift }
-import ./recorded { recording, save }
+import ./recorded { recording, save, save_with_waiting }
 import ./tides { Tides }
 
 with test_tabs
@@ -41,6 +41,34 @@ test "a tab that has fallen behind doesn't undo a step that it never showed" {
   expect lengths(tab) == "11 12 11 14 12 11"
   tab.click("Undo")
   expect lengths(tab) == "11 12 11 10 12 11" and tab.is_visible("Hour 1 of 24")
+}
+
+test "two tabs share the waiting steps" {
+  first = open_tab("/")
+  second = open_tab("/")
+  shift(first, "shell 4 on the coil", "Curlew")
+  first.click("Undo")
+  second.click("Redo")
+  expect lengths(first) == "11 12 11 10 12 11" and first.is_disabled("Redo")
+}
+
+test "a tab that has missed a move and its Undo catches up, and can then redo the move" {
+  other = open_tab("/", browser: "other")
+  shift(other, "shell 4 on the coil", "Curlew")
+  other.click("Undo")
+  tab = open_tab("/")
+  tab.store(:local, "voyage", other.stored(:local, "voyage"), is_heard: false)
+  tab.click("Draw anyway")
+  expect tab.is_visible("Hour 0 of 24") and lengths(tab) == dealt_lengths
+  tab.click("Redo")
+  expect lengths(tab) == "11 12 11 10 12 11" and tab.is_visible("3 moves left this hour")
+}
+
+test "a waiting step that isn't allowed is dropped from a save" {
+  tab = open_tab("/")
+  tab.store(:local, "voyage", save_with_waiting(:neap, "", "A99o - -"))
+  tab.click("Redo")
+  expect tab.is_visible("Trouble in hour 1") and tab.is_disabled("Redo")
 }
 
 test "a tab that has fallen behind doesn't call matching cards a mismatch" {
@@ -107,17 +135,24 @@ test "a tab that has missed a new deal catches up, though neither game has a ste
   expect lengths(tab) == "10 11 6 9 11 10" and tab.stored(:local, "voyage") == dealt
 }
 
-test "a move, a draw, an Undo and a deal each spare a missed game that differs in just one part" {
+test "a move, a draw, Undo, Redo and a deal each spare a missed game that differs in just one part" {
   set_time_limit(2m)
-  shown = save(:neap, "F1C")
+  shown = save_with_waiting(:neap, "F1C", "-")
   missed = each(
     shown.replace("neap", "middling"),
     shown.replace(`"number":1`, `"number":2`),
     shown.replace(`"seed":1`, `"seed":5`),
-    save(:neap, "F1A"),
+    save_with_waiting(:neap, "F1A", "-"),
+    save(:neap, "F1C"),
   )
   tab = open_tab("/")
-  for buttons in ["shell 4 on the coil, Put on Dunlin", "Draw anyway", "Undo", "New game, Deal"] {
+  for buttons in [
+    "shell 4 on the coil, Put on Dunlin",
+    "Draw anyway",
+    "Undo",
+    "Redo",
+    "New game, Deal",
+  ] {
     tab.store(:local, "voyage", shown)
     tab.store(:local, "voyage", missed, is_heard: false)
     for button in buttons.split_text(", ") { tab.click(button) }

@@ -1,5 +1,6 @@
-// A deal and the steps taken in it. That's all that the page keeps of a game. The position is found
-// by playing the steps again, so nothing can reach one that the rules don't allow.
+// A deal, the steps taken in it, and those that wait for Redo. That's all that the page keeps of a
+// game. The position is found by playing the steps again, so nothing can reach one that the rules
+// don't allow.
 import json { Json }
 import ./game { Game, Step, is_moored, replayed }
 import ./hazards
@@ -34,7 +35,9 @@ fn is_fair(game: Game) -> Bool {
   hazards.find(game.tableau.lengths(), game.drop()).is_empty() and pilot.passage(game) is not none
 }
 
-pub data Voyage is Json { deal: Deal, steps: List<Step> = [] }
+// The waiting steps follow on from the others, so the first of them is the next to be redone.
+pub data Voyage { deal: Deal, steps: List<Step> = [], waiting: List<Step> = [] }
+pub Voyage is Json { omits_defaults = true }
 
 pub fn Voyage.game(self) -> Game {
   claim identical(result, replayed(Game(@deal.tides, @deal.seed), @steps))
@@ -44,11 +47,14 @@ pub fn Voyage.game(self) -> Game {
   game
 }
 
-// Each step did something, so each is there to be counted and undone.
+spec fn are_legal(start: Game, steps: [Step]) -> Bool {
+  every at, step in steps { replayed(start, steps[..at]).is_legal(step) }
+}
+
+// Each step did something, so each is there to be counted and undone, and each that waits can be
+// redone in its turn.
 spec fn Voyage.is_sound(self) -> Bool {
-  every at, step in @steps {
-    replayed(Game(@deal.tides, @deal.seed), @steps[..at]).is_legal(step)
-  }
+  are_legal(Game(@deal.tides, @deal.seed), @steps) and are_legal(@game(), @waiting)
 }
 
 pub fn read_save(text: Str) -> Voyage? {
@@ -60,18 +66,28 @@ pub fn read_save(text: Str) -> Voyage? {
 
 fn Voyage.without_refused_steps(self) -> Voyage {
   claim result.is_sound() and result.deal == @deal and identical(result.game(), @game())
-  claim if @is_sound() { result.steps == @steps }
+  claim if @is_sound() { result.steps == @steps and result.waiting == @waiting }
 
-  spec start = Game(@deal.tides, @deal.seed)
-  var game = Game(@deal.tides, @deal.seed)
-  var kept = Voyage { deal: @deal }
-  for at, step in @steps {
-    invariant kept.deal == @deal and kept.is_sound()
-    invariant identical(game, replayed(start, @steps[..at]))
-    invariant identical(game, replayed(start, kept.steps))
-    invariant if @is_sound() { kept.steps == @steps[..at] }
+  Voyage {
+    deal: @deal,
+    steps: allowed(Game(@deal.tides, @deal.seed), @steps),
+    waiting: allowed(@game(), @waiting),
+  }
+}
 
-    if game.play(step) { kept.steps.push(step) }
+fn allowed(start: Game, steps: [Step]) -> List<Step> {
+  claim are_legal(start, result) and identical(replayed(start, result), replayed(start, steps))
+  claim if are_legal(start, steps) { result == steps }
+
+  var game = copy start
+  var kept = List<Step>()
+  for at, step in steps {
+    invariant are_legal(start, kept)
+    invariant identical(game, replayed(start, steps[..at]))
+    invariant identical(game, replayed(start, kept))
+    invariant if are_legal(start, steps) { kept == steps[..at] }
+
+    if game.play(step) { kept.push(step) }
   }
 
   kept
@@ -83,16 +99,34 @@ pub fn Voyage.play(edit self, step: Step) -> Bool {
   claim if result { (old self).game().leads_to(step, @game()) } else { identical(self, old self) }
   claim if result { @deal == old @deal and @steps == old @steps + [step] }
 
+  // The next waiting step keeps the rest, and any other drops them all.
+  claim if result and (old @waiting).first() == step { @waiting == (old @waiting)[1..] }
+  claim if result and (old @waiting).first() != step { @waiting.is_empty() }
+
   var game = @game()
   if not game.play(step) { return false }
   @steps.push(step)
+  if @waiting.first() == step { _ = @waiting.remove(0) } else { @waiting.clear() }
   true
 }
 
 pub fn Voyage.undo(edit self) {
   claim @deal == old @deal and @steps == (old @steps)[..max(old @steps.size - 1, 0)]
 
-  _ = @steps.pop()
+  // No step is lost.
+  claim @steps + @waiting == old @steps + old @waiting
+
+  if @steps.pop() is some(step) { @waiting.insert(0, step) }
+}
+
+// Returns false, and changes nothing, if no step is waiting.
+pub fn Voyage.redo(edit self) -> Bool {
+  claim if (old self).is_sound() { result == not (old @waiting).is_empty() }
+  claim if result { @steps == old @steps + [(old @waiting)[0]] } else { identical(self, old self) }
+  claim @deal == old @deal and @steps + @waiting == old @steps + old @waiting
+
+  step = copy @waiting.first() else return false
+  @play(step)
 }
 
 // Nothing calls this. It proves that Undo brings back the very position that a step was taken in.
@@ -102,6 +136,16 @@ pub fn undo_takes_back(take voyage: Voyage, step: Step) -> Bool {
   before = voyage.game()
   if voyage.play(step) { voyage.undo() }
   voyage.game() == before
+}
+
+// Nothing calls this either. It proves that Redo brings back the very position that Undo left, with
+// the same steps behind it and the same ones waiting.
+pub fn redo_brings_back(take voyage: Voyage) -> Bool {
+  claim if (old voyage).is_sound() and not (old voyage).steps.is_empty() { result }
+
+  before = copy voyage
+  voyage.undo()
+  voyage.redo() and voyage == before and voyage.game() == before.game()
 }
 
 pub fn Voyage.move_count(self) -> Int { @steps.count(step => step != :draw) }

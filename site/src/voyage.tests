@@ -32,6 +32,43 @@ test "undo takes back one step at a time, and a refused step isn't one" {
   }
 }
 
+// The model is one line of steps, and how many of them have been taken.
+test "any mix of steps, Undo, Redo and saving agrees with a plain model" (choices: List<u8>) {
+  var voyage = Voyage { deal: Deal { tides: :neap, number: 1, seed: 1 } }
+  var line = List<Step>(), taken = 0
+  var positions: List<Game> = [voyage.game()]
+  for choice in choices {
+    match choice % 4 {
+      0 => {
+        voyage.undo()
+        taken = max(taken - 1, 0)
+      }
+      1 => {
+        expect voyage.redo() == (taken < line.size)
+        taken = min(taken + 1, line.size)
+      }
+      else => {
+        // There are few to choose from, so that a step is often the one that's waiting.
+        moves = positions[taken].tableau.moves().map(move => Step.shift(move))
+        options = [Step.draw, splice] + moves[..min(2, moves.size)]
+        step = options[Int(choice) / 4 % options.size]
+        var next = copy positions[taken]
+        is_allowed = next.play(step)
+        expect voyage.play(step) == is_allowed
+        if is_allowed and line.get(taken) != step {
+          line = line[..taken] + [step]
+          positions = positions[..taken + 1] + [next]
+        }
+
+        taken += Int(is_allowed)
+      }
+    }
+
+    expect voyage.steps == line[..taken] and voyage.waiting == line[taken..]
+    expect voyage.game() == positions[taken] and read_save(json.encode(voyage)) == voyage
+  }
+}
+
 test "every step of a win that the first release saved is still allowed, and it still wins" {
   tides = each(Tides.neap, Tides.middling, Tides.spring)
   saved = json.decode<Voyage>(save(tides, recording(tides).steps))
