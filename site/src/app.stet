@@ -1,8 +1,10 @@
 import widgets/dialog
+import ./dead_end { DeadEnd }
 import ./harbor { Harbor }
 import ./helm { Helm }
 import ./help { Help }
 import ./keys
+import ./lookout
 import ./new_game { NewGame }
 import ./outcome { Outcome }
 import ./session
@@ -33,6 +35,7 @@ view Page() {
       <TideChart game={session.game}/>
       if not session.game.is_over() {
         <div class="notices">
+          if lookout.is_dead_end { <DeadEnd/> }
           <Warning game={session.game}/>
           if spyglass.ahead > 1 { <Outlook game={session.game} ahead={spyglass.ahead}/> }
         </div>

@@ -9,7 +9,7 @@
 //     coil     star 4, anchor 3, shell 1, star 6, anchor 3, anchor 1, shell 4
 //
 // The first cards to be drawn are a shell 4, an anchor 5 and a fish 5.
-import test_tabs { BoundingBox, BrowserTab, css }
+import test_tabs { BoundingBox, BrowserTab, css, wait }
 import extra/sortable/dragging { Point }
 
 pub const boat_names: List<Text> = ["Avocet", "Bittern", "Curlew", "Dunlin", "Eider", "Fulmar"]
@@ -30,6 +30,13 @@ pub fn chosen(tab: BrowserTab) -> Text {
 }
 
 pub fn outlook(tab: BrowserTab) -> List<Text> { tab.texts(css("#outlook h2, #outlook li")) }
+
+// A test's worker takes 10 ms, and the way back is only sought once a dead end has been found.
+pub fn wait_for_lookout() { wait(50ms) }
+
+// These end in dead ends, in hour 3 of the first neap deal and in hour 2 of the first spring one.
+pub const neap_dead_end = "A4C - B3A - -"
+pub const spring_dead_end = "B2C - C0A A3C -"
 
 pub fn prompt_shown(tab: BrowserTab) -> Text { tab.texts(css("#prompt")).join("") }
 

@@ -36,6 +36,16 @@ pub fn hint(game: Game) -> List<Move>? {
   plan(game) else way_out.find(game.tableau.as_seen(), game.next_drop(), game.moves_left)
 }
 
+// Whether no legal moves that are left this hour could clear the warning.
+pub fn is_stuck(game: Game) -> Bool {
+  claim result
+    == (not game.is_over()
+      and not way_out.exists(game.tableau.as_seen(), game.tides.drop(game.hour() + 1), game.moves_left))
+
+  not game.is_over()
+    and way_out.find(game.tableau.as_seen(), game.next_drop(), game.moves_left) is none
+}
+
 // Two games that look the same get the same advice, whatever the order of their stocks.
 pub proof fn stock_is_unseen(a: Game, b: Game) {
   require a.tides == b.tides and a.moves_left == b.moves_left and a.mishaps == b.mishaps
@@ -43,6 +53,7 @@ pub proof fn stock_is_unseen(a: Game, b: Game) {
   claim plan(a) == plan(b)
   claim hint(a) == hint(b)
   claim advice(a) == advice(b)
+  claim is_stuck(a) == is_stuck(b)
 
   tableau.order_is_hidden(a.tableau, b.tableau)
 }

@@ -3,6 +3,7 @@ import storage
 import widgets/dialog
 import ./game { Step }
 import ./logbook { Logbook, Win }
+import ./lookout
 import ./pilot
 import ./tableau { Grip, Move, Pile }
 import ./voyage { Deal, Voyage }
@@ -31,12 +32,20 @@ pub var suggested: Pile? = none
 // An answer to what the player has just tried.
 var remark: Text? = none
 
-pub live prompt = @remark else words.prompt(@game, @held)
+// Why the pilot gave up isn't a remark, since the lookout may only report a dead end afterward.
+var has_pilot_given_up = false
+
+pub live prompt = if @has_pilot_given_up {
+  words.no_advice(lookout.is_dead_end)
+} else {
+  @remark else words.prompt(@game, @held, lookout.is_dead_end)
+}
 
 pub fn let_go() {
   @held = none
   @suggested = none
   @remark = none
+  @has_pilot_given_up = false
 }
 
 // Whatever the player had begun was meant for the game that another tab has just changed.
@@ -47,7 +56,7 @@ fn abandon() {
 
 pub fn lift(grip: Grip) {
   if @held == grip { return }
-  @suggested = none
+  let_go()
   @remark = words.lift_refusal(@game, grip)
   @held = if @remark is none { grip } else { none }
 }
@@ -123,9 +132,11 @@ pub action ask_to_start_over() {
 pub fn ask_pilot() {
   if @game.is_over() { return }
   let_go()
-  plan = pilot.hint(@game)
-  @remark = words.advice(@game.tableau, plan)
-  if plan is some([move, ..]) {
+  plan = if lookout.is_dead_end { none } else { pilot.hint(@game) }
+  @has_pilot_given_up = plan is none
+  moves = plan else return
+  @remark = words.advice(@game.tableau, moves)
+  if moves.first() is some(move) {
     @held = move.grip
     @suggested = move.to
   }

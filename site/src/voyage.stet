@@ -148,4 +148,23 @@ pub fn redo_brings_back(take voyage: Voyage) -> Bool {
   voyage.redo() and voyage == before and voyage.game() == before.game()
 }
 
+// Whether an hour starts once so many of the steps have been taken.
+pub fn Voyage.starts_hour(self, taken: Size) -> Bool {
+  claim result == (taken == 0 or (taken <= @steps.size and @steps[taken - 1] == :draw))
+
+  taken == 0 or @steps.get(taken - 1) == Step.draw
+}
+
+// The game as it was when this hour began. A finished game gives the last hour that was played.
+pub fn Voyage.opening(self) -> Voyage {
+  spec played = if @game().is_over() { @steps.size - 1 } else { @steps.size }
+  claim result.deal == @deal and result.steps == @steps[..result.steps.size]
+  claim @starts_hour(result.steps.size) and result.steps.size <= played
+  claim every at in result.steps.size..played { @steps[at] != :draw }
+
+  var taken = if @game().is_over() { @steps.size - 1 } else { @steps.size }
+  while not @starts_hour(taken) { taken -= 1 }
+  Voyage { deal: @deal, steps: @steps[..taken] }
+}
+
 pub fn Voyage.move_count(self) -> Int { @steps.count(step => step != :draw) }

@@ -52,7 +52,7 @@ pub fn run_name(tableau: Tableau, grip: Grip) -> Text {
 }
 
 // Says what the player can do now.
-pub fn prompt(game: Game, held: Grip?) -> Text {
+pub fn prompt(game: Game, held: Grip?, is_dead_end: Bool) -> Text {
   if game.is_won() { return "It's slack water, and every rope has held." }
   if game.is_lost() { return "Undo turns the tide back, as far as you like." }
   if held is some(grip) and game.tableau.gripped(grip).first() is some(card) {
@@ -62,6 +62,10 @@ pub fn prompt(game: Game, held: Grip?) -> Text {
     }
 
     return "The {card.name()} needs {wanted}. Choose a lit end."
+  }
+
+  if is_dead_end {
+    return "No moves from this hour's start could clear the warning."
   }
 
   match (game.can_move(), game.warning().is_empty()) {
@@ -86,8 +90,12 @@ pub fn mismatch(tableau: Tableau, move: Move) -> Text? {
   "The {card.name()} doesn't match the {end.name()} on {pile_name(move.to)}."
 }
 
-pub fn advice(tableau: Tableau, plan: List<Move>?) -> Text {
-  moves = plan else return "The pilot sees no way to clear this warning. Undo a few steps."
+pub fn no_advice(is_dead_end: Bool) -> Text {
+  reason = if is_dead_end { "This hour is a dead end." } else { "Undo a few steps." }
+  "The pilot sees no way to clear this warning. {reason}"
+}
+
+pub fn advice(tableau: Tableau, moves: [Move]) -> Text {
   move = moves.first() else return "The pilot would draw now."
   rest = if moves.size > 1 {
     "make {(moves.size - 1).with_noun("more move", "more moves")}"

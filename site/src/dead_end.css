@@ -1,0 +1,23 @@
+section {
+  display: flex;
+  flex-wrap: wrap;
+  grid-column: 1 / -1;
+  align-items: center;
+  justify-content: space-between;
+  gap: 6px;
+  padding: 12px 14px;
+  border-radius: 10px;
+  background: #8f2c20;
+}
+
+h2 {
+  display: flex;
+  align-items: center;
+  gap: 8px;
+  font-size: 19px;
+}
+
+@media (width < 860px), (height < 480px) and (520px <= width < 1000px) {
+  section { gap: 4px; padding: 6px 10px; }
+  h2 { gap: 6px; font-size: 16px; }
+}
