@@ -17,7 +17,14 @@ h2 {
   font-size: 19px;
 }
 
+/* Its two labels get the same room. */
+.go-back {
+  width: 11em;
+  padding-inline: 0;
+}
+
 @media (width < 860px), (height < 480px) and (520px <= width < 1000px) {
   section { gap: 4px; padding: 6px 10px; }
   h2 { gap: 6px; font-size: 16px; }
+  .go-back { width: 10em; font-size: 13px; }
 }

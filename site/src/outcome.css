@@ -5,7 +5,7 @@ section {
   z-index: 3;
   display: grid;
   gap: 8px;
-  width: min(440px, 100% - 24px);
+  width: min(470px, 100% - 24px);
   margin: 0 auto;
   padding: clamp(12px, 2.4vh, 22px) 20px;
   border-radius: 12px;
@@ -30,14 +30,19 @@ div { display: flex; justify-content: center; gap: 8px; margin-top: 4px; }
 /* On a narrow screen, a long list of mishaps mustn't push it down over the nameplates. */
 @media (width < 640px) {
   .lost { top: 4px; gap: 2px; padding: 10px; }
-  .lost p { font-size: 13px; line-height: 1.25; }
+  .lost p, .lost :global(button) { font-size: 13px; line-height: 1.25; }
+  .lost div { gap: 4px; }
+  .lost :global(button) { min-width: 0; padding: 0 6px; white-space: normal; }
 }
 
 /* On a phone that's held sideways it would hide the boats, so it takes the warning's place. */
 @media (height < 480px) and (520px <= width < 1000px) {
   section { position: static; z-index: auto; gap: 2px; width: auto; margin: 0; padding: 10px; }
   h2 { font-size: 18px; }
-  p, button { font-size: 13px; line-height: 1.25; }
+  p, section :global(button) { font-size: 13px; line-height: 1.25; }
   div { flex-wrap: wrap; gap: 4px; }
-  button { padding-inline: 6px; }
+
+  /* A long list of mishaps mustn't push the buttons out of view. */
+  .lost p { order: 1; margin-top: 4px; }
+  section :global(button) { padding-inline: 6px; }
 }

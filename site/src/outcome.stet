@@ -1,4 +1,5 @@
 // The placard that goes up when a game ends. It leaves the boats in view.
+import ./dead_end { GoBack }
 import ./session
 import ./words
 
@@ -18,7 +19,8 @@ view Wreck() {
   <h2>"Trouble in hour {session.game.hour()}"</h2>
   <p>{session.game.mishaps.map(words.mishap).join(" ")}</p>
   <div>
-    <button class="primary" on.click={session.undo()}>"Take back the draw"</button>
+    <GoBack/>
+    <button on.click={session.undo()}>"Take back the draw"</button>
     <button on.click={session.ask_to_start_over()}>"Start over"</button>
   </div>
 }

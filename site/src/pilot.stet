@@ -40,7 +40,11 @@ pub fn hint(game: Game) -> List<Move>? {
 pub fn is_stuck(game: Game) -> Bool {
   claim result
     == (not game.is_over()
-      and not way_out.exists(game.tableau.as_seen(), game.tides.drop(game.hour() + 1), game.moves_left))
+      and not way_out.exists(
+        game.tableau.as_seen(),
+        game.tides.drop(game.hour() + 1),
+        game.moves_left,
+      ))
 
   not game.is_over()
     and way_out.find(game.tableau.as_seen(), game.next_drop(), game.moves_left) is none
@@ -67,8 +71,10 @@ fn safe_plan(game: Game) -> List<Move>? {
   none
 }
 
-pub fn advice(game: Game) -> Step? {
-  moves = try plan(game)
+pub fn advice(game: Game) -> Step? { plan(game).map(moves => first_step(moves)) }
+
+// What a player does who takes a plan's advice.
+pub fn first_step(moves: [Move]) -> Step {
   if moves.first() is some(move) { Step.shift(move) } else { Step.draw }
 }
 

@@ -102,6 +102,13 @@ pub fn undo() {
   _ = change_to(earlier)
 }
 
+pub fn go_back() {
+  :go_back(to) = lookout.offer else return
+  var earlier = copy @current
+  earlier.undo_to(to.steps.size)
+  if change_to(earlier) { @remark = words.fresh_start(@game) }
+}
+
 pub fn redo() {
   var later = copy @current
   was_waiting = later.redo()

@@ -1,5 +1,5 @@
 import test_tabs { BrowserTab, css, open_blank_tab, open_tab }
-import ./helpers { dealt_lengths, lengths, prompt_shown, shift }
+import ./helpers { dealt_lengths, lengths, prompt_shown, shift, wait_for_lookout }
 import ./recorded { recording, save, save_with_waiting }
 import ./tides { Tides }
 
@@ -173,10 +173,12 @@ test "no button in a tab that has fallen behind writes over the game that it mis
   missed = save(:spring, "E1C o6E o5B -")
   tab = open_tab("/")
   tab.store(:local, "voyage", save(:neap, shown))
+  wait_for_lookout()
   labels = tab.texts(css(every_button))
-  expect labels.has("New game")
+  expect labels.has("New game") and labels.has("Go back to hour 0") == (shown == "-")
   for label in labels {
     tab.store(:local, "voyage", save(:neap, shown))
+    wait_for_lookout()
     tab.store(:local, "voyage", missed, is_heard: false)
     tab.click(css(every_button, text: label))
     if tab.count(css("dialog")) > 0 { tab.click(css("dialog .primary")) }
@@ -185,7 +187,7 @@ test "no button in a tab that has fallen behind writes over the game that it mis
   }
 }
 
-// Two presses of Undo don't reach back as far as these steps.
+// Neither Go back nor two presses of Undo reach back as far as these steps.
 fn has_its_opening(tab: BrowserTab) -> Bool {
   opening = save(:neap, "o6C -").replace("]}", "")
   tab.stored(:local, "voyage") is some(stored) and stored.starts_with(opening)
@@ -197,9 +199,11 @@ test "no button erases a game that isn't won without a warning, even if it's pre
   by_key = each(false, true)
   tab = open_tab("/")
   tab.store(:local, "voyage", save(:neap, played))
+  wait_for_lookout()
   var erased_by = List<Text>()
   for label in tab.texts(css(every_button)) {
     tab.store(:local, "voyage", save(:neap, played))
+    wait_for_lookout()
     button = css(every_button, text: label)
     if by_key {
       tab.press_in(button, "enter")

@@ -119,6 +119,16 @@ pub fn Voyage.undo(edit self) {
   if @steps.pop() is some(step) { @waiting.insert(0, step) }
 }
 
+pub fn Voyage.undo_to(edit self, taken: Size) {
+  require taken <= @steps.size
+  claim identical(@game(), (old self).up_to(taken).game())
+  claim @deal == old @deal and @steps == (old @steps)[..taken]
+  claim @steps + @waiting == old @steps + old @waiting
+
+  @waiting = @steps[taken..] + @waiting
+  @steps.truncate(taken)
+}
+
 // Returns false, and changes nothing, if no step is waiting.
 pub fn Voyage.redo(edit self) -> Bool {
   claim if (old self).is_sound() { result == not (old @waiting).is_empty() }
@@ -148,6 +158,9 @@ pub fn redo_brings_back(take voyage: Voyage) -> Bool {
   voyage.redo() and voyage == before and voyage.game() == before.game()
 }
 
+// The game as it was after so many of its steps.
+pub fn Voyage.up_to(self, taken: Size) -> Voyage { Voyage { deal: @deal, steps: @steps[..taken] } }
+
 // Whether an hour starts once so many of the steps have been taken.
 pub fn Voyage.starts_hour(self, taken: Size) -> Bool {
   claim result == (taken == 0 or (taken <= @steps.size and @steps[taken - 1] == :draw))
@@ -164,7 +177,7 @@ pub fn Voyage.opening(self) -> Voyage {
 
   var taken = if @game().is_over() { @steps.size - 1 } else { @steps.size }
   while not @starts_hour(taken) { taken -= 1 }
-  Voyage { deal: @deal, steps: @steps[..taken] }
+  @up_to(taken)
 }
 
 pub fn Voyage.move_count(self) -> Int { @steps.count(step => step != :draw) }

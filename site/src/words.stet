@@ -90,6 +90,10 @@ pub fn mismatch(tableau: Tableau, move: Move) -> Text? {
   "The {card.name()} doesn't match the {end.name()} on {pile_name(move.to)}."
 }
 
+pub fn fresh_start(game: Game) -> Text {
+  "You're back at the start of hour {game.hour()}. The game can be won from here."
+}
+
 pub fn no_advice(is_dead_end: Bool) -> Text {
   reason = if is_dead_end { "This hour is a dead end." } else { "Undo a few steps." }
   "The pilot sees no way to clear this warning. {reason}"
