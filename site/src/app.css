@@ -72,7 +72,7 @@ footer button {
   main {
     grid-template:
       "header" auto
-      "harbor" clamp(490px, 100svh - 290px, 900px)
+      "harbor" clamp(490px, 100svh - 346px, 900px)
       "office" auto / minmax(0, 1fr);
     height: auto;
   }
@@ -92,6 +92,20 @@ footer button {
   aside { gap: 10px; padding: 10px 12px 16px; }
 }
 
+/* A narrow one packs the controls, the row of hours and the notices closely, to keep them in view. */
+@media (width < 640px) {
+  main { grid-template-rows: auto clamp(490px, 100svh - 260px, 900px) auto; }
+  header { padding-block: 1px; }
+  h1 { font-size: 17px; }
+  aside { gap: 5px; padding-top: 4px; }
+  .notices { grid-template-columns: repeat(2, minmax(0, 1fr)); gap: 5px; }
+}
+
+/* If it's short too, the sky gives way. */
+@media (width < 640px) and (height < 750px) {
+  main { grid-template-rows: auto clamp(407px, 100svh - 260px, 470px) auto; }
+}
+
 /* On a phone that's held sideways, the harbor has the whole height, and only the office scrolls. */
 @media (height < 480px) and (520px <= width < 1000px) {
   main {
@@ -105,4 +119,5 @@ footer button {
   header { margin: 0; padding: 4px 8px 0; border: 0; }
   h1 { display: none; }
   aside { gap: 6px; padding: 0 8px 8px; scroll-padding-top: 130px; }
+  .notices { grid-template-columns: none; }
 }

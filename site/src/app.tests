@@ -1,5 +1,7 @@
 import test_tabs { BoundingBox, BrowserTab, css, open_tab, wait }
-import ./helpers { boat_names, encloses, number, prompt_shown }
+import ./helpers {
+  boat_names, chosen, counts, encloses, hour_button, neap_dead_end, number, prompt_shown,
+}
 import ./recorded { recording, save }
 
 with test_tabs
@@ -137,7 +139,7 @@ test "on any phone held sideways, all that play needs is in view, and no placard
   }
 }
 
-test "on a phone that's held sideways, the controls stay put, and a deal brings the warning back" {
+test "on a phone that's held sideways, the controls stay put, and a deal brings the hours back" {
   tab = open_tab("/")
   tab.resize(667, 375)
   tab.tap("New game")
@@ -146,7 +148,51 @@ test "on a phone that's held sideways, the controls stay put, and a deal brings 
   tab.tap("Deal")
   wait(1s)
   draw = tab.bounding_box(css(".draw"))
-  expect tab.bounding_box(css("#warning")).y >= draw.y + draw.height
+  for place in tab.bounding_boxes(css("#hours, #warning")) {
+    expect place.y >= draw.y + draw.height
+  }
+}
+
+// A step would scroll to its target, so this also checks that none has had to.
+fn check_unscrolled(tab: BrowserTab, width: Int, height: Int, more: Str) {
+  window = BoundingBox { x: 0.0, y: 0.0, width: F64(width), height: F64(height) }
+  places = tab.bounding_boxes(css("#deal, {needed_for_play}")) + tab.bounding_boxes(css(more))
+  expect (width, places.filter(it => not encloses(window, it))) == (width, [])
+  expect not tab.overflows_horizontally(css("html, aside, #hours, .hour, .go-back"))
+}
+
+test "at 375 by 667, looking ahead, a move and a draw need no scrolling" {
+  set_time_limit(2m)
+  tab = open_tab("/")
+  tab.set_reduced_motion(true)
+  tab.resize(375, 667)
+  wait(1s)
+  for (target, ahead) in [
+    (hour_button(4), "+4"),
+    ("shell 4 on the coil", "+4"),
+    ("Put on Curlew", "+4"),
+    ("Draw", "+1"),
+  ] {
+    tab.tap(target)
+    check_unscrolled(tab, 375, 667, ".hour, .count, .notices :is(h2, strong)")
+    expect chosen(tab) == ahead
+  }
+
+  expect counts(tab) == "0 0 1 1 1 0"
+}
+
+test "on a phone, either way up, a dead end and Go back need no scrolling, nor does the placard's" {
+  set_time_limit(4m)
+  steps: Text = each(neap_dead_end, "{neap_dead_end} -", "o6C - o6D - - A4D B3A D1C F0E -")
+  tab = open_tab("/")
+  tab.set_reduced_motion(true)
+  tab.store(:local, "voyage", save(:neap, steps))
+  for (width, height) in [(375, 667), (390, 750), (568, 320), (667, 375), (740, 300), (956, 440)] {
+    tab.resize(width, height)
+    wait(100ms)
+    expect tab.is_enabled(css(".go-back"))
+    check_unscrolled(tab, width, height, "#dead-end, .go-back")
+  }
 }
 
 test "clicking and typing at random breaks nothing" {

@@ -13,8 +13,16 @@ pub view DeadEnd() {
 // The button keeps its place while its hour is being found, so that its neighbors don't jump.
 pub view GoBack() {
   if lookout.offer != :nothing {
-    <button class="go-back primary" disabled={lookout.offer == :searching} on.click={session.go_back()}>
-      if lookout.offer is :go_back(to) { "Go back to hour {to.game().hour()}" } else { "Finding a way back" }
+    <button
+      class="go-back primary"
+      disabled={lookout.offer == :searching}
+      on.click={session.go_back()}
+    >
+      if lookout.offer is :go_back(to) {
+        "Go back to hour {to.game().hour()}"
+      } else {
+        "Finding a way back"
+      }
     </button>
   }
 }

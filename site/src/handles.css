@@ -86,6 +86,11 @@ button {
   font: 700 19px / 1 var(--font-heading);
 }
 
+.stock.low {
+  gap: 0;
+  font-size: 15px;
+}
+
 .stock:enabled {
   cursor: pointer;
 }

@@ -49,6 +49,7 @@ view Stock(area: Area) {
   <Spot
     area={area}
     class="stock"
+    class.low={area.height < 60.0}
     class.spent={@cards_left == 0}
     aria-label="Draw from the stock of {@cards_left}"
     disabled={session.game.is_over()}

@@ -44,7 +44,9 @@ view Scenery(game: Game, layout: Layout) {
     <PileNames layout={layout}/>
     <Gauge layout={layout}/>
     if game.is_won() { <Bunting layout={layout}/> }
-    if not game.is_over() { <Forecast game={game} layout={layout} ahead={spyglass.ahead}/> }
+    if not game.is_over() {
+      <Forecast game={game} layout={layout} ahead={spyglass.ahead}/>
+    }
     <g>
       for berth in 0..fleet_size { <Boat game={game} layout={layout} berth={berth}/> }
     </g>

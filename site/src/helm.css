@@ -49,7 +49,7 @@ button {
 .draw {
   flex: 1;
   min-width: 0;
-  padding-block: 0;
+  padding: 0 2px;
   line-height: 1.1;
   white-space: normal;
   font-weight: 700;
@@ -58,6 +58,11 @@ button {
 .risky {
   border-color: var(--alarm);
   color: var(--alarm);
+}
+
+@media (width < 640px) {
+  section { gap: 2px; font-size: 13px; line-height: 1.25; }
+  .token { width: 12px; height: 12px; }
 }
 
 /* On a phone that's held sideways, these stay in view while the rest of the office scrolls. */

@@ -21,7 +21,8 @@ pub fn Layout.new(width: F64, height: F64, lengths: [Int]) -> Layout {
   Layout { width, height, depth: max(usual_depth, lengths.max() else 0) }
 }
 
-// app.css only makes the harbor this low on a phone that's held sideways. It then has no sky.
+// app.css only makes the harbor this low on a phone that's short or held sideways. It then has no
+// sky.
 pub fn Layout.is_low(self) -> Bool { @height < 480.0 }
 
 pub fn Layout.is_compact(self) -> Bool { @width < 640.0 or @is_low() }

@@ -31,8 +31,8 @@ pub view NewGame(on.close) {
     spyglass.lower()
     on.close()
 
-    // On a phone, the button that opens this dialog is a long way below the warning and the cards.
-    Window.scroll_to("warning")
+    // On a phone, the button that opens this dialog is a long way below the hours and the cards.
+    Window.scroll_to("hours")
     Window.scroll_to("harbor")
   }
 

@@ -29,7 +29,8 @@ div { display: flex; justify-content: center; gap: 8px; margin-top: 4px; }
 
 /* On a narrow screen, a long list of mishaps mustn't push it down over the nameplates. */
 @media (width < 640px) {
-  .lost { top: 4px; gap: 2px; padding: 10px; }
+  .lost { top: 2px; gap: 0; padding: 7px 10px 10px; }
+  .lost h2 { font-size: 18px; }
   .lost p, .lost :global(button) { font-size: 13px; line-height: 1.25; }
   .lost div { gap: 4px; }
   .lost :global(button) { min-width: 0; padding: 0 6px; white-space: normal; }

@@ -54,4 +54,7 @@ button.hour { background: #21404f; cursor: pointer; }
 @media (width < 860px), (height < 480px) and (520px <= width < 1000px) {
   header, p { order: 1; margin: 0; }
   svg { max-height: 130px; }
+  .hour { min-height: 46px; padding: 2px 0; font-size: 14px; line-height: 1; }
+  small { font-size: 12px; }
+  .count { margin-top: 2px; padding: 0 2px; gap: 1px; }
 }

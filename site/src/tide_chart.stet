@@ -20,7 +20,7 @@ pub view TideChart(game: Game) {
       <h2>"Tide table"</h2>
       <span>"Hour {game.hour()} of {last_hour}"</span>
     </header>
-    <ol aria-label="Fathoms down to the water, hour by hour">
+    <ol id="hours" aria-label="Fathoms down to the water, hour by hour">
       for ahead in 0..=spyglass.reach {
         <li>
           if ahead == 0 or game.is_over() {

@@ -47,7 +47,16 @@ li span {
   white-space: nowrap;
 }
 
+/* On a phone the hazards come before the water's depth, since the end may be out of view. */
 @media (width < 860px), (height < 480px) and (520px <= width < 1000px) {
-  section { gap: 2px; padding: 8px 10px; font-size: 13px; }
-  h2 { font-size: 16px; }
+  section { gap: 1px; padding: 4px 7px; font-size: 13px; line-height: 1.25; }
+  h2 { gap: 4px; font-size: 15px; }
+  p { order: 1; }
+}
+
+/* On a narrow one, the warning and the outlook share a row. */
+@media (width < 640px) {
+  #warning:last-child { grid-column: 1 / -1; }
+  #warning:not(:last-child), #outlook { font-size: 12px; }
+  li { gap: 4px; }
 }

@@ -17,7 +17,10 @@ pub view Warning(game: Game) {
     } else {
       <ul>
         for at, hazard in game.warning() key at {
-          <Line threat={words.threat(hazard, "will")} margin={words.margin(game, hazard, game.next_drop())}/>
+          <Line
+            threat={words.threat(hazard, "will")}
+            margin={words.margin(game, hazard, game.next_drop())}
+          />
         }
       </ul>
     }
@@ -28,6 +31,7 @@ pub view Outlook(game: Game, ahead: Int) {
   hour = game.hour() + ahead
   drop = game.tides.drop(hour)
   found = game.outlook(hour)
+
   <section id="outlook" role="status" aria-label="Outlook">
     <h2><Icon name={icons.telescope}/>"Outlook for hour {hour}"</h2>
     <p>"In {ahead} draws, the water is {words.fathoms(drop)} down."</p>
