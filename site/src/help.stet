@@ -30,11 +30,29 @@ pub view Help(moves_an_hour: u8, on.close) {
       </Rule>
       <Rule title="Slack ropes collide">
         "Rope beyond the waterline is slack. Two neighbors can have {swinging_room} fathoms of it "
-        "between them. The signs on the quay count it for the next draw."
+        "between them. The signs on the quay count it for the hour that's chosen."
       </Rule>
       <Rule title="Look ahead">
-        "On these tides you have {moves_an_hour} moves before each draw. The harbor warning only "
-        "covers the next one, so read the tide table, and use the quiet hours."
+        "On these tides you have {moves_an_hour} moves before each draw. The tide table counts "
+        "the boats that would snap or collide in each coming hour if nothing moved, so use the "
+        "quiet ones."
+      </Rule>
+      <Rule title="Choose an hour">
+        "Press a later hour, or the left and right arrows. The line, the swings and the signs turn "
+        "violet and show that hour, and an outlook lists its hazards. Looking costs no move. The "
+        "harbor warning, the red nameplates and Draw always mean the next draw."
+      </Rule>
+      <Rule title="Dead ends">
+        "If no moves from an hour's start could clear the warning, the page calls it a dead end. "
+        "You can still move, draw or undo. Wasting moves doesn't make one."
+      </Rule>
+      <Rule title="Go back">
+        "A dead end or a lost game offers to go back to the latest hour from whose start taking "
+        "every hint wins."
+      </Rule>
+      <Rule title="Redo">
+        "Steps that you undo or go back over wait for Redo, even after a reload. Taking the next "
+        "one by hand keeps the rest. Any other step drops them, as do Start over and a deal."
       </Rule>
     </div>
     <details>

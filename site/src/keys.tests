@@ -48,6 +48,14 @@ test "holding D draws once, and the keys rest while the help is open" {
   expect tab.count(role(:dialog)) == 0 and tab.is_visible("Hour 1 of 24")
 }
 
+test "the help explains looking ahead and the ways back, and lists their keys" {
+  tab = open_tab("/")
+  for control in ["How to play", css("summary")] { tab.click(control) }
+  expect tab.texts(css(".rules h3"))[5..]
+    == ["Look ahead", "Choose an hour", "Dead ends", "Go back", "Redo"]
+  for label in ["Redo", "Look later", "Look sooner"] { expect tab.has_text(css(".keys"), label) }
+}
+
 test "no key lifts a card once the game is lost" {
   tab = open_tab("/")
   for key in ["d", "h", "c"] {
