@@ -38,16 +38,28 @@ pub fn hint(game: Game) -> List<Move>? {
 
 // Whether no legal moves that are left this hour could clear the warning.
 pub fn is_stuck(game: Game) -> Bool {
-  claim result
-    == (not game.is_over()
-      and not way_out.exists(
-        game.tableau.as_seen(),
-        game.tides.drop(game.hour() + 1),
-        game.moves_left,
-      ))
+  claim if game.is_over() {
+    not result
+  } else {
+    result == not way_out.exists(game.tableau, game.tides.drop(game.hour() + 1), game.moves_left)
+  }
 
+  // A fleet that's safe is never called stuck.
+  claim if game.warning().is_empty() { not result }
+
+  proof way_out.stock_is_no_help(
+    game.tableau,
+    game.tableau.as_seen(),
+    game.next_drop(),
+    game.moves_left,
+  )
   not game.is_over()
     and way_out.find(game.tableau.as_seen(), game.next_drop(), game.moves_left) is none
+}
+
+// So a dead end lasts for the whole of its hour, whatever is moved.
+pub proof fn stays_stuck(game: Game, move: Move) {
+  claim if is_stuck(game) { is_stuck(game.after(:shift(move))) }
 }
 
 // Two games that look the same get the same advice, whatever the order of their stocks.
@@ -78,13 +90,24 @@ pub fn first_step(moves: [Move]) -> Step {
   if moves.first() is some(move) { Step.shift(move) } else { Step.draw }
 }
 
+// Whether a player wins who asks for a hint before each step, and takes it.
+pub spec fn hints_win(game: Game) -> Bool {
+  decreases game.tableau.stock.size * 256 + game.moves_left
+
+  moves = hint(game) else return game.is_won()
+  step = first_step(moves)
+  game.is_legal(step) and hints_win(game.after(step))
+}
+
 // Returns the steps that win if every piece of advice is taken, or none if that doesn't win.
 pub fn passage(take game: Game) -> List<Step>? {
   claim if result is some(found) { replayed(old game, found).is_won() }
+  claim if result is not none { hints_win(old game) }
 
   var steps = List<Step>()
   while advice(game) is some(step) {
     invariant identical(game, replayed(old game, steps))
+    invariant hints_win(game) == hints_win(old game)
 
     if not game.play(step) { panic("the pilot advised a step that isn't allowed") }
     steps.push(step)

@@ -26,6 +26,9 @@ pub fn deal(tides: Tides, number: DealNumber) -> Deal {
   claim is_moored(Game(tides, result.seed).tableau, tides.drop(0))
   claim any steps: List<Step> { replayed(Game(tides, result.seed), steps).is_won() }
 
+  // So Go back can always go to hour 0.
+  claim pilot.hints_win(Game(tides, result.seed))
+
   var seed: Int = number
   while not is_fair(Game(tides, seed)) { seed += deal_count }
   Deal { tides, number, seed }
@@ -54,7 +57,29 @@ spec fn are_legal(start: Game, steps: [Step]) -> Bool {
 // Each step did something, so each is there to be counted and undone, and each that waits can be
 // redone in its turn.
 spec fn Voyage.is_sound(self) -> Bool {
-  are_legal(Game(@deal.tides, @deal.seed), @steps) and are_legal(@game(), @waiting)
+  are_legal(Game(@deal.tides, @deal.seed), @steps + @waiting)
+}
+
+proof fn follow_on(start: Game, first: [Step], rest: [Step]) {
+  claim identical(replayed(start, first + rest), replayed(replayed(start, first), rest))
+  claim are_legal(start, first + rest)
+    == (are_legal(start, first) and are_legal(replayed(start, first), rest))
+  decreases rest.size
+
+  if rest.size > 0 {
+    follow_on(start, first, rest[..rest.size - 1])
+    one_more(start, first + rest)
+    one_more(replayed(start, first), rest)
+    prove (first + rest)[..first.size + rest.size - 1] == first + rest[..rest.size - 1]
+  }
+}
+
+proof fn one_more(start: Game, steps: [Step]) {
+  require steps.size > 0
+
+  spec before = steps[..steps.size - 1]
+  claim are_legal(start, steps)
+    == (are_legal(start, before) and replayed(start, before).is_legal(steps[steps.size - 1]))
 }
 
 pub fn read_save(text: Str) -> Voyage? {
@@ -65,14 +90,16 @@ pub fn read_save(text: Str) -> Voyage? {
 }
 
 fn Voyage.without_refused_steps(self) -> Voyage {
-  claim result.is_sound() and result.deal == @deal and identical(result.game(), @game())
+  spec start = Game(@deal.tides, @deal.seed)
+  claim result.is_sound() and result.deal == @deal
+  claim identical(replayed(start, result.steps), replayed(start, @steps))
   claim if @is_sound() { result.steps == @steps and result.waiting == @waiting }
 
-  Voyage {
-    deal: @deal,
-    steps: allowed(Game(@deal.tides, @deal.seed), @steps),
-    waiting: allowed(@game(), @waiting),
-  }
+  var kept = Voyage { deal: @deal, steps: allowed(Game(@deal.tides, @deal.seed), @steps) }
+  kept.waiting = allowed(kept.game(), @waiting)
+  proof follow_on(start, @steps, @waiting)
+  proof follow_on(start, kept.steps, kept.waiting)
+  kept
 }
 
 fn allowed(start: Game, steps: [Step]) -> List<Step> {
@@ -99,10 +126,14 @@ pub fn Voyage.play(edit self, step: Step) -> Bool {
   claim if result { (old self).game().leads_to(step, @game()) } else { identical(self, old self) }
   claim if result { @deal == old @deal and @steps == old @steps + [step] }
 
+  claim if (old self).is_sound() { @is_sound() }
+
   // The next waiting step keeps the rest, and any other drops them all.
   claim if result and (old @waiting).first() == step { @waiting == (old @waiting)[1..] }
   claim if result and (old @waiting).first() != step { @waiting.is_empty() }
 
+  proof follow_on(Game(@deal.tides, @deal.seed), @steps, @waiting)
+  proof one_more(Game(@deal.tides, @deal.seed), @steps + [step])
   var game = @game()
   if not game.play(step) { return false }
   @steps.push(step)
@@ -113,8 +144,9 @@ pub fn Voyage.play(edit self, step: Step) -> Bool {
 pub fn Voyage.undo(edit self) {
   claim @deal == old @deal and @steps == (old @steps)[..max(old @steps.size - 1, 0)]
 
-  // No step is lost.
+  // No step is lost, and each can still be redone.
   claim @steps + @waiting == old @steps + old @waiting
+  claim if (old self).is_sound() { @is_sound() }
 
   if @steps.pop() is some(step) { @waiting.insert(0, step) }
 }
@@ -124,6 +156,7 @@ pub fn Voyage.undo_to(edit self, taken: Size) {
   claim identical(@game(), (old self).up_to(taken).game())
   claim @deal == old @deal and @steps == (old @steps)[..taken]
   claim @steps + @waiting == old @steps + old @waiting
+  claim if (old self).is_sound() { @is_sound() }
 
   @waiting = @steps[taken..] + @waiting
   @steps.truncate(taken)
@@ -131,7 +164,7 @@ pub fn Voyage.undo_to(edit self, taken: Size) {
 
 // Returns false, and changes nothing, if no step is waiting.
 pub fn Voyage.redo(edit self) -> Bool {
-  claim if (old self).is_sound() { result == not (old @waiting).is_empty() }
+  claim if (old self).is_sound() { @is_sound() and result == not (old @waiting).is_empty() }
   claim if result { @steps == old @steps + [(old @waiting)[0]] } else { identical(self, old self) }
   claim @deal == old @deal and @steps + @waiting == old @steps + old @waiting
 

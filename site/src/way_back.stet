@@ -1,17 +1,8 @@
 // How far a game has to be undone before it can be won. This plays the hints through, so unlike
 // the hints themselves it goes by the stock's order.
 import ./game { Game }
-import ./pilot
+import ./pilot { hints_win }
 import ./voyage { Voyage }
-
-// Whether a player wins who asks for a hint before each step, and takes it.
-pub spec fn hints_win(game: Game) -> Bool {
-  decreases game.tableau.stock.size * 256 + game.moves_left
-
-  moves = pilot.hint(game) else return game.is_won()
-  step = pilot.first_step(moves)
-  game.is_legal(step) and hints_win(game.after(step))
-}
 
 // Returns the game as it was at the start of the latest hour from which the hints win. A deal is
 // only dealt if they win from hour 0, so this is only none if a save's seed was edited.
@@ -49,6 +40,9 @@ fn try_hints(start: Game, edit hopeless: List<Game>) -> Bool {
   var game = copy start
   var passed = List<Game>()
   while not hopeless.has(game) {
+    invariant hints_win(game) == hints_win(start)
+    invariant every tried in passed { hints_win(tried) == hints_win(start) }
+
     if game.is_won() { return true }
     passed.push(game)
     moves = pilot.hint(game) else break

@@ -14,6 +14,21 @@ pub spec fn exists(start: Tableau, drop: Int, moves_left: u8) -> Bool {
   }
 }
 
+// Only the cards that are face up decide whether there's a way out.
+pub proof fn stock_is_no_help(a: Tableau, b: Tableau, drop: Int, moves_left: u8) {
+  require identical(a.ropes, b.ropes) and identical(a.coil, b.coil)
+  claim exists(a, drop, moves_left) == exists(b, drop, moves_left)
+  decreases moves_left
+
+  if moves_left > 0 {
+    prove every move: Move {
+      exists(a.after(move), drop, moves_left - 1) == exists(b.after(move), drop, moves_left - 1)
+    } by {
+      stock_is_no_help(a.after(move), b.after(move), drop, moves_left - 1)
+    }
+  }
+}
+
 spec fn is_way_out(start: Tableau, drop: Int, moves: [Move]) -> Bool {
   move = moves.first() else return is_moored(start, drop)
   start.is_legal(move) and is_way_out(start.after(move), drop, moves[1..])
