@@ -69,8 +69,6 @@ proof fn follow_on(start: Game, first: [Step], rest: [Step]) {
   if rest.size > 0 {
     follow_on(start, first, rest[..rest.size - 1])
     one_more(start, first + rest)
-    one_more(replayed(start, first), rest)
-    prove (first + rest)[..first.size + rest.size - 1] == first + rest[..rest.size - 1]
   }
 }
 
@@ -132,8 +130,6 @@ pub fn Voyage.play(edit self, step: Step) -> Bool {
   claim if result and (old @waiting).first() == step { @waiting == (old @waiting)[1..] }
   claim if result and (old @waiting).first() != step { @waiting.is_empty() }
 
-  proof follow_on(Game(@deal.tides, @deal.seed), @steps, @waiting)
-  proof one_more(Game(@deal.tides, @deal.seed), @steps + [step])
   var game = @game()
   if not game.play(step) { return false }
   @steps.push(step)
