@@ -2,7 +2,7 @@ import json
 import random
 import test_tabs { BoundingBox, BrowserTab, css, open_tab, wait }
 import ./cards { Suit }
-import ./helpers { boat_names, encloses, number, warnings }
+import ./helpers { boat_names, counts, encloses, hour_button, number, outlook, warnings }
 import ./recorded { recording, save }
 import ./tides { Tides }
 import ./voyage { Voyage }
@@ -107,6 +107,20 @@ fn expected(lengths: [Int], drop: Int) -> Expected {
   page
 }
 
+// Reads back each coming hour's count, and one later hour's outlook, which is left on show.
+fn check_hours(tab: BrowserTab, lengths: [Int], level: Tides, now: Int) {
+  coming = recording(level).drops[now + 1..min(now + 7, 25)].map(drop => expected(lengths, drop))
+  boats = coming.map(page => boat_names.count(name => page.warnings.join(" ").contains(name)))
+  expect counts(tab) == boats.map(count => "{count}").join(" ")
+  ahead = min(2 + now % 5, coming.size)
+  if ahead == 1 { return }
+  tab.click(hour_button(ahead))
+  page = coming[ahead - 1]
+  lines = page.warnings.map(line => line.replace("will", "would"))
+  expect outlook(tab) == ["Outlook for hour {now + ahead}"] + lines
+  expect tab.texts(css(".shared")) == page.signs
+}
+
 // Follows the recorded win up to this hour, and then makes up to three moves at random.
 fn strayed(level: Tides, hour: Int) -> Voyage {
   won = json.decode<Voyage>(save(level, recording(level).steps))
@@ -123,7 +137,7 @@ fn strayed(level: Tides, hour: Int) -> Voyage {
   played
 }
 
-test "at every hour of every level, the warning and the placard agree with the cards on screen" {
+test "at every hour of every level, the warning, the outlook and the placard agree with the cards" {
   set_time_limit(4m)
   level = each(Tides.neap, Tides.middling, Tides.spring)
   tab = open_tab("/")
@@ -133,12 +147,15 @@ test "at every hour of every level, the warning and the placard agree with the c
     played = strayed(level, hour)
     tab.store(:local, "voyage", json.encode(played))
     drop = recording(level).drops[hour + 1]
-    page = expected(read_ropes(tab, played.game()), drop)
+    lengths = read_ropes(tab, played.game())
+    page = expected(lengths, drop)
     in_danger = page.plates.filter(plate => page.warnings.join(" ").contains(plate.cut(' ').0))
     expect warnings(tab) == page.warnings and tab.texts(css(".warned")) == in_danger
     expect tab.is_visible("Every boat will ride safely.") == in_danger.is_empty()
     expect tab.has_text(css("#warning p"), " {drop} fathoms below")
     expect tab.texts(css(".nameplate")) == page.plates and tab.texts(css(".shared")) == page.signs
+    check_hours(tab, lengths, level, hour)
+    expect warnings(tab) == page.warnings and tab.texts(css(".warned")) == in_danger
     tab.click(if in_danger.is_empty() { "Draw" } else { "Draw anyway" })
     expect tab.texts(css("#outcome.lost p")).join("") == page.mishaps.join(" ")
     expect tab.texts(css(".wrecked")) == in_danger
