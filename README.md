@@ -2,9 +2,9 @@
 
 A patience game in which the columns are mooring ropes. Six boats hang from the quay on cards, and each card is drawn as long as its value. Every draw moves the tide by an hour. Pay out rope as the water falls, take it in as the water rises, and bring the fleet through two tides.
 
-Click a bright card and then a lit end, or drag it there. A bollard counts as its rope, and the rest of the quay to the right of the stock as the coil. **How to play** has the rules and the keys. There are three levels, numbered and daily deals, hints, and an Undo that goes back to the deal. The browser keeps your game and your wins. Tabs share the game, and one that has missed another's play catches up in place of your next move, draw, Undo, Start over or deal. A game that has steps and isn't won is never erased without a warning: Start over asks first, and New game says that dealing ends it.
+Click a bright card and then a lit end, or drag it there. A bollard counts as its rope, and the rest of the quay to the right of the stock as the coil. **How to play** has the rules and the keys. There are three levels, numbered and daily deals, hints, an Undo that goes back to the deal, and a Redo. The browser keeps your game and your wins. Tabs share the game, and one that has missed another's play catches up in place of your next move, draw, Undo, Redo, Go back, Start over or deal. A game that has steps, taken or waiting, and isn't won is never erased without a warning: Start over asks first, and New game says that dealing ends it.
 
-On a phone that's held sideways, the title, the sky and the town give way, so that the cards, the boats and the controls all show at once. The warning or the placard, the tide table and the other buttons scroll below the controls.
+On a phone that's held sideways, the title, the sky and the town give way, so that the cards, the boats and the controls all show at once. The row of hours, the notices or the placard, and the other buttons scroll below the controls. On an upright phone under 750 pixels high, the sky and the town give way too, to make room for the row of hours and the notices.
 
     stet run --watch    # serves the page, and prints its address
     stet prove          # proves the claims
@@ -37,7 +37,9 @@ Without the coil, rope could never be taken in on a rising tide, and the limit o
 ## Limits
 
 - A browser that's killed may lose its last minute of play, with any win in it.
-- A save's seed is trusted, so a save that's edited by hand may not be winnable, or be the deal that its number names.
+- A save's seed is trusted, so a save that's edited by hand may not be winnable, or be the deal that its number names. If hints win from none of its hours, Go back isn't offered.
+- Dead ends and the way back are sought in a worker. If none can be loaded, the page searches by itself, and pauses while it does.
+- A tab that's still running the release before Redo drops any waiting steps when it saves.
 - On a phone, only the top seven cards of a long coil can be read.
 
 ## What's proved
@@ -47,34 +49,39 @@ These hold for every shuffle and every sequence of steps.
 - **Every card is in exactly one place:** a rope, the coil or the stock.
 - **A rope's length is the sum of its cards.** No length is stored, so that's also how it's defined. The length that's foretold for a move is the one that it gives.
 - **The harbor warning names every boat that would snap or collide at the next step,** and no other, each for the right reason, and says nothing twice. If you draw, just what it said happens.
+- **An hour's outlook names just the boats that would snap or collide then if nothing moved,** each for the right reason, and its count is the number of those boats. The next hour's is the harbor warning. Which hour is shown, and the margins, are only tested.
 - A move or a draw is accepted if the rules above allow it, and not otherwise. So only a run, or the coil's top card, can be lifted. A refused step changes nothing.
 - A move never puts a card on one that it doesn't match. It keeps its run in order, leaves the other piles alone, and uses one of the hour's moves.
 - A draw puts the stock's top card on the coil, moves the tide on by one hour, restores the moves, and leaves the ropes as they were.
 - A draw that doesn't lose leaves every rope reaching the water, and no neighbors with over 10 fathoms of slack between them. A win takes 24 such draws, and no game is lost with the whole fleet safe.
 - A game's position is its steps played from the deal, and Undo brings back the very position that the last one was taken in.
+- **Redo brings back the very position that Undo left.** Undo and Go back lose no step, and each one that waits is legal in its turn. Taking the next of them keeps the rest, any other step drops them, and a refused one drops none.
+- **The search for a dead end says yes just when no legal moves could clear the warning,** and no move gets out of one. The steps that it's meant to start from end with the draw that began the hour. That the page asks it about those, and shows its answer, is only tested.
+- **Taking every hint wins from the hour that's found for Go back,** and from no later hour of the steps that were searched. Every deal's hour 0 qualifies. That the page searches the whole game, and that its button goes there, is only tested.
 - A hint only gives up when no legal moves within the hour would clear the warning.
-- The stock's order can't sway the pilot: two games that look the same get the same advice.
-- A tab's change is only written if the saved game that it finds has the deal and the steps that the tab showed. That every button goes through this check, and that the tab then catches up, is only tested.
+- The stock's order can't sway the pilot: two games that look the same get the same advice, and the same word on a dead end.
+- A tab's change is only written if the saved game that it finds has the deal, the steps and the waiting steps that the tab showed. That every button goes through this check, and that the tab then catches up, is only tested.
 - The step that starts a game over only ever follows a yes to a question. That the button has no other way to erase a game is only tested, as are the question's words and New game's warning.
 - Neighbors that have collided are given the same depth and places side by side, and no others are moved toward each other. Turning that into pixels is only tested.
 - Logging a win counts its deal once, keeps its fewest moves, and loses no other win.
 
-The proofs don't cover which function a click calls, the browser's storage, or what's drawn. They take the cards' suits and values, the tide tables and each level's moves an hour as given. Taking a step in a position is proved never to panic, but the rest is about calls that return, so it doesn't say that dealing or a hint always finishes.
+The proofs don't cover which function a click calls, the browser's storage, or what's drawn. They take the cards' suits and values, the tide tables and each level's moves an hour as given. Taking a step in a position is proved never to panic, but the rest is about calls that return, so it doesn't say that dealing, a hint or a search always finishes.
 
 ## What's checked as it runs
 
 That **every deal can be won** is checked on each deal: the pilot plays the shuffle through, and one that it loses is passed over. It's proved that a shuffle which passes starts out safe and has a way to win. That one is always found is only tested.
 
-A save's steps are checked as it's read, and one that isn't allowed is dropped. It's proved that this leaves only legal steps, and drops none from a sound save.
+A save's steps, taken and waiting, are checked as it's read, and one that isn't allowed is dropped. It's proved that this leaves only legal steps, and drops none from a sound save.
 
 ## What's only tested
 
 - The pack's suits and values, every hour of the tide tables, and each level's moves an hour.
-- All that the page says and draws. In a position at each hour of each level, a test reads the cards off the screen, and works out the lengths, the warning and the placard from them. Another has eight hazards at once, which is the most there can be, and another plays a whole game.
-- Clicks, drags, touch, keys, the Undo button, saving, two tabs at once, when a win is logged, and the counts of moves and wins that are shown.
+- All that the page says and draws. In a position at each hour of each level, a test reads the cards off the screen, and works out the lengths, the warning, the counts, an outlook and the placard from them. Another has eight hazards at once, which is the most there can be, and another plays a whole game.
+- Clicks, drags, touch, keys, the Undo, Redo and Go back buttons, when the chosen hour returns to +1, saving, two tabs at once, when a win is logged, and the counts of moves and wins that are shown.
 - That cards which are put on a rope or its bollard join that rope, or stay where they were.
 - That no button erases a game that has steps and isn't won without a warning, even by a double click or a second Enter.
-- That a phone held sideways needs no scrolling, through a whole game at two sizes, and in four positions at six.
+- That a phone held sideways needs no scrolling, through a whole game at two sizes, and in four positions at six. That looking ahead needs none at 375 by 667, and that a dead end and Go back need none at six sizes of phone.
+- That a draw doesn't wait for the search for a dead end, that Hint agrees with it, and that an answer is never shown for another game. The tests' workers are simulated. In Chromium, by hand, 30 lost games each got their notice within 0.4 seconds and their way back within one.
 - That just the pairs of boats which the placard names are drawn touching, and that no nameplate is covered by another or by the placard, at four sizes of window.
 - That a deal's number gives the cards that it always has, for 42 numbers on each level, and that a win saved on each level still replays.
 - That a hint's moves are legal, and clear the warning. A hint gets you through the next draw, but once you've left the pilot's course, it may lead to a loss later.
@@ -86,11 +93,11 @@ It's all in site/src, with each file's tests and styles beside it.
 | Part | Files |
 |-|-|
 | The rules | cards, fleet, tableau, tides, hazards, game |
-| Other plain functions | pilot, way_out, voyage, logbook, layout, words |
-| State and input | session, carrying, keys |
+| Other plain functions | pilot, way_out, way_back, voyage, logbook, layout, words |
+| State and input | session, spyglass, lookout, carrying, keys |
 | The picture | harbor, sky, town, quay, forecast, boats, bunting, card_face, handles |
-| Panels and dialogs | app, helm, warning, tide_chart, outcome, new_game, help |
+| Panels and dialogs | app, helm, warning, dead_end, tide_chart, outcome, new_game, help |
 
-A game is saved as its seed and its steps, so a change to the dealing or the tide tables changes saved games. A change to the pilot can change which shuffle a deal's number gives. recorded.tests holds what the first release did, so that such a change fails a test. To give better hints, change `pilot.hint`, which dealing doesn't use.
+A game is saved as its seed, its steps and any that wait, so a change to the dealing or the tide tables changes saved games. A change to the pilot can change which shuffle a deal's number gives. recorded.tests holds what the first release did, so that such a change fails a test. To give better hints, change `pilot.hint`, which dealing doesn't use. Hints must still win every deal, since Go back relies on that.
 
-The page uses Stet's look, icons, dialog and shortcuts, and the `dragging` helper of extra/sortable. It leaves extra/sortable's lists, which move one row to any position, where this game moves a run to an end. It leaves extra/undo, since the saved steps already give an Undo that outlasts a reload, and toasts, since a hint has to stay up for as long as its card is held.
+The page uses Stet's look, icons, dialog and shortcuts, and the `dragging` helper of extra/sortable. It leaves extra/sortable's lists, which move one row to any position, where this game moves a run to an end. It leaves extra/undo, since the saved steps already give an Undo and a Redo that outlast a reload, and toasts, since a hint has to stay up for as long as its card is held.
