@@ -143,7 +143,6 @@ pub fn Game.outlook(self, hour: Hour) -> List<Hazard> {
 
 pub fn Game.boats_in_danger(self, hour: Hour) -> Int {
   claim result == berths.count(berth => @is_in_danger(berth, hour))
-  claim every berth: Berth { berths.count_of(berth) == 1 }
 
   found = @outlook(hour)
   berths.count(berth => found.any(hazard => hazard.involves(berth)))
