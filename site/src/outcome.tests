@@ -1,5 +1,5 @@
 import test_tabs { BrowserTab, css, open_tab, wait }
-import ./helpers { dealt_lengths, lengths, shift, warnings }
+import ./helpers { dealt_lengths, encloses, lengths, shift, warnings }
 import ./recorded { recording, save }
 
 with test_tabs
@@ -100,4 +100,18 @@ test "a double click or tap doesn't agree, even if the button that does comes up
   tab.finger_up()
   tab.tap("Keep this game")
   expect tab.is_visible("Trouble in hour 1")
+}
+
+test "a lost game's three buttons fit its placard" {
+  set_time_limit(2m)
+  tab = open_tab("/")
+  tab.set_reduced_motion(true)
+  tab.click("Draw anyway")
+  for (width, height) in [(320, 568), (375, 667), (568, 320), (640, 800), (860, 600)] {
+    tab.resize(width, height)
+    wait(100ms)
+    placard = tab.bounding_box(css("#outcome"))
+    inside = tab.bounding_boxes(css("#outcome button")).count(button => encloses(placard, button))
+    expect (width, inside) == (width, 3) and not tab.overflows_horizontally(css("#outcome button"))
+  }
 }
