@@ -29,7 +29,7 @@ view Page() {
       </p>
     </header>
     <Harbor/>
-    <aside>
+    <aside id="office">
       if session.game.is_over() { <Outcome on.new_game={@is_choosing_deal = true}/> }
       <Helm/>
       <TideChart game={session.game}/>

@@ -153,6 +153,16 @@ test "on a phone that's held sideways, the controls stay put, and a deal brings 
   }
 }
 
+test "in a low window, a deal brings the controls back" {
+  tab = open_tab("/")
+  tab.resize(1100, 560)
+  wait(1s)
+  before = tab.bounding_box(css("#moves-left"))
+  for button in ["New game", "Deal"] { tab.click(button) }
+  wait(1s)
+  expect tab.bounding_box(css("#moves-left")) == before
+}
+
 // A step would scroll to its target, so this also checks that none has had to.
 fn check_unscrolled(tab: BrowserTab, width: Int, height: Int, more: Str) {
   window = BoundingBox { x: 0.0, y: 0.0, width: F64(width), height: F64(height) }

@@ -31,8 +31,8 @@ pub view NewGame(on.close) {
     spyglass.lower()
     on.close()
 
-    // On a phone, the button that opens this dialog is a long way below the hours and the cards.
-    Window.scroll_to("hours")
+    // In a small window, the button that opens this dialog is far below the controls and the cards.
+    Window.scroll("office", 0, 0)
     Window.scroll_to("harbor")
   }
 
