@@ -33,7 +33,7 @@ div { display: flex; justify-content: center; gap: 8px; margin-top: 4px; }
   .lost h2 { font-size: 18px; }
   .lost p, .lost :global(button) { font-size: 13px; line-height: 1.25; }
   .lost div { gap: 4px; }
-  .lost :global(button) { flex: 0 1 auto; min-width: min-content; padding: 0 6px; line-height: 1.05; white-space: normal; }
+  .lost :global(button) { flex: 0 1 auto; min-width: min-content; padding: 0 6px; line-height: 1.05; white-space: normal; text-wrap: balance; }
 }
 
 /* On a phone that's held sideways it would hide the boats, so it takes the warning's place. */
