@@ -2,9 +2,9 @@
 
 A patience game in which the columns are mooring ropes. Six boats hang from the quay on cards, and each card is drawn as long as its value. Every draw moves the tide by an hour. Pay out rope as the water falls, take it in as the water rises, and bring the fleet through two tides.
 
-Click a bright card and then a lit end, or drag it there. A bollard counts as its rope, and the rest of the quay to the right of the stock as the coil. **How to play** has the rules and the keys. There are three levels, numbered and daily deals, hints, an Undo that goes back to the deal, and a Redo. The browser keeps your game and your wins. Tabs share the game, and one that has missed another's play catches up in place of your next move, draw, Undo, Redo, Go back, Start over or deal. A game that has steps, taken or waiting, and isn't won is never erased without a warning: Start over asks first, and New game says that dealing ends it.
+Click a bright card and then a lit end, or drag it there. A bollard counts as its rope, and the rest of the quay to the right of the stock as the coil. **How to play** has the rules and the keys. There are three levels, numbered and daily deals, hints, an Undo that goes back to the deal, and a Redo. The browser keeps your game and your wins. Tabs share the game, and one that has missed another's play catches up in place of your next move, draw, Undo, Redo, Go back, Start over or deal. A game that has steps, taken or waiting, and isn't won is never erased without a warning: Start over and a link to another deal ask first, and New game says that dealing ends it.
 
-On a phone that's held sideways, the title, the sky and the town give way, so that the cards, the boats and the controls all show at once. The row of hours, the notices or the placard, and the other buttons scroll below the controls. On an upright phone under 750 pixels high, the sky and the town give way too, to make room for the row of hours and the notices.
+On a phone that's held sideways, the title, the sky and the town give way, so that the cards, the boats and the controls all show at once. The row of hours, the notices or the placard, and the other buttons scroll below the controls. On an upright phone under 750 pixels high, the sky and the town give way too, to make room for the row of hours and the notices. On any upright phone, the hour is shown beside the moves that are left.
 
     stet run --watch    # serves the page, and prints its address
     stet prove          # proves the claims
@@ -33,6 +33,17 @@ Without the coil, rope could never be taken in on a rising tide, and the limit o
 - A dead end and a lost game offer **Go back to hour N**, the latest hour from whose start, as it was played, taking every hint wins. Only finding N, and dealing, use the stock's order.
 - Steps that Undo, Take back the draw or Go back removed wait for **Redo**, which retakes one at a time, like any other step. Taking the next of them by hand keeps the rest. Any other step that's allowed drops them all, as do Start over and a deal.
 - Waiting steps are part of the game. They're saved, tabs share them, and New game warns of them.
+
+## Links
+
+- A deal's link is the page's address, ending in `?tides=spring&deal=42`. It holds nothing about how the deal was played.
+- **Copy link** copies the link for the deal that's showing, at any time, and changes nothing in the game. If the browser won't copy, a dialog shows the link.
+- Opening a link deals what its tides and number give in New game, with nothing to choose or type. It's then a game like any other.
+- **A link asks first if it would erase a game** that has steps, taken or waiting, and isn't won. The request for links had no such question, but the rule that such a game is never erased without a warning comes first. If another tab changes the game before the answer, the question is withdrawn, and the page says that the link wasn't opened.
+- A link to the deal that's being played carries on with that game, even a lost one. If it has been won, the link deals it afresh.
+- A link stays in the address bar, where it can be bookmarked, until its deal is won or replaced. Then, or if it isn't opened, the address becomes the plain one. So a reload keeps the game.
+- The tides are `neap`, `middling` or `spring`, in lower case, and the deal is a number from 1 to 99999999, in digits alone. They may come in either order, the first of a repeated one counts, and other parameters are ignored.
+- If only one of the two is given, or either is wrong, the page opens as its plain address does, and says "That link doesn't name a deal."
 
 ## Limits
 
