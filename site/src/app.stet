@@ -1,4 +1,5 @@
 import widgets/dialog
+import widgets/toasts
 import ./dead_end { DeadEnd }
 import ./harbor { Harbor }
 import ./helm { Helm }
@@ -8,6 +9,7 @@ import ./lookout
 import ./new_game { NewGame }
 import ./outcome { Outcome }
 import ./session
+import ./sharing
 import ./spyglass
 import ./tide_chart { TideChart }
 import ./warning { Outlook, Warning }
@@ -50,5 +52,6 @@ view Page() {
       <Help moves_an_hour={session.game.tides.moves_an_hour} on.close={@is_reading_help = false}/>
     }
     <dialog.ConfirmDialog/>
+    <toasts.ToastList/>
   </main>
 }

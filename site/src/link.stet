@@ -1,6 +1,6 @@
 // A deal's link, which holds its tides and its number and nothing else.
 import ./tides { Tides }
-import ./voyage { Deal, DealNumber }
+import ./voyage { Deal, DealNumber, Voyage }
 
 // What the page's address asks for.
 pub type Link = plain | broken | to(tides: Tides, number: DealNumber)
@@ -24,4 +24,19 @@ pub fn read(tides: Text?, deal: Text?) -> Link {
 
 pub proof fn reads_back(deal: Deal) {
   claim read(deal.tides.name, "{deal.number}") == :to(deal.tides, deal.number)
+}
+
+// What opening a link does to the game that the browser has.
+pub type Effect = carry_on | deal_at_once | ask_first
+
+pub fn effect(current: Voyage, deal: Deal) -> Effect {
+  spec is_unplayed = current.steps.is_empty() and current.waiting.is_empty()
+  claim (result == :carry_on) == (current.deal == deal and not current.game().is_won())
+
+  // No play is erased without a question, and there's no question if nothing would be lost.
+  claim if result == :deal_at_once { is_unplayed or current.game().is_won() }
+  claim if result == :ask_first { not is_unplayed and not current.game().is_won() }
+
+  if current.deal == deal and not current.game().is_won() { return :carry_on }
+  if current.is_worth_keeping() { :ask_first } else { :deal_at_once }
 }

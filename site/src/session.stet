@@ -1,7 +1,9 @@
 // The game that's being played, and what the player is doing in it.
 import storage
 import widgets/dialog
+import widgets/toasts
 import ./game { Step }
+import ./link
 import ./logbook { Logbook, Win }
 import ./lookout
 import ./pilot
@@ -19,9 +21,7 @@ live saved_wins = storage.slot("logbook", Logbook {})
 pub live current = @saved.value
 pub live game = @current.game()
 pub live logged = @saved_wins.value
-
-// That includes a lost game, since Undo can rescue it, and one whose steps all wait for Redo.
-pub live is_worth_keeping = @current.steps.size + @current.waiting.size > 0 and not @game.is_won()
+pub live is_worth_keeping = @current.is_worth_keeping()
 
 // Held cards stay in their pile until they're put down, so letting go has nothing to undo.
 pub var held: Grip? = none
@@ -52,6 +52,14 @@ pub fn let_go() {
 fn abandon() {
   let_go()
   ask_to_start_over.stop()
+  if open_link.running {
+    open_link.stop()
+    toasts.show(
+      "Another tab has changed the game, so the link wasn't opened.",
+      kind: :warning,
+      duration: 0s,
+    )
+  }
 }
 
 pub fn lift(grip: Grip) {
@@ -133,6 +141,24 @@ pub action ask_to_start_over() {
     is_destructive: true,
   )
   if is_agreed { start_over() }
+}
+
+pub action open_link(take deal: Deal) {
+  restart if running
+
+  is_wanted = match link.effect(@current, deal) {
+    :carry_on => false
+    :deal_at_once => true
+    :ask_first => await dialog.confirm(
+      "Open {deal.tides.name} deal {deal.number}?",
+      detail: "Dealing ends the game that you're playing.",
+      accept: "Erase and deal",
+      decline: "Keep this game",
+      is_destructive: true,
+    )
+  }
+
+  if is_wanted { _ = begin(deal) }
 }
 
 // The pilot hands the player the cards to move, and leaves the move to them.

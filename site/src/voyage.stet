@@ -209,4 +209,9 @@ pub fn Voyage.opening(self) -> Voyage {
   @up_to(taken)
 }
 
+// That includes a lost game, since Undo can rescue it, and one whose steps all wait for Redo.
+pub fn Voyage.is_worth_keeping(self) -> Bool {
+  @steps.size + @waiting.size > 0 and not @game().is_won()
+}
+
 pub fn Voyage.move_count(self) -> Int { @steps.count(step => step != :draw) }

@@ -1,0 +1,201 @@
+import test_tabs { BrowserTab, css, open_blank_tab, open_tab, role, wait }
+import ./helpers { dealt_lengths, lengths, shift, warnings }
+import ./recorded { recording, save, save_with_waiting }
+
+with test_tabs
+
+const spring_42 = "/?tides=spring&deal=42"
+const spring_42_lengths = "10 6 9 11 11 9"
+const no_deal = "That link doesn't name a deal."
+const not_opened = "Another tab has changed the game, so the link wasn't opened."
+
+fn open_over(saved: Str, address: Str) -> BrowserTab {
+  tab = open_blank_tab()
+  tab.store(:local, "voyage", saved)
+  tab.visit(address)
+  tab
+}
+
+fn is_asking(tab: BrowserTab) -> Bool { tab.count(css("dialog")) > 0 }
+
+fn shows_start(tab: BrowserTab, deal: Str, ropes: Str) -> Bool {
+  tab.texts(css("#deal")) == [deal]
+    and lengths(tab) == ropes
+    and tab.is_visible("Hour 0 of 24")
+    and tab.is_disabled("Undo")
+    and tab.is_disabled("Redo")
+    and not is_asking(tab)
+}
+
+test "a link opens its deal, which the plain address then has too" {
+  tab = open_tab(spring_42)
+  expect shows_start(tab, "Spring tides, deal 42", spring_42_lengths)
+  expect tab.is_visible("3 moves left this hour") and warnings(tab) == ["Bittern will snap 1 short"]
+  expect tab.address() == spring_42 and not tab.is_visible(no_deal)
+  tab.close()
+  expect shows_start(open_tab("/"), "Spring tides, deal 42", spring_42_lengths)
+}
+
+test "the parameters come in either order, and others are ignored" {
+  (address, deal, ropes) = each(
+    (
+      "/?deal=20270108&from=chat&tides=middling",
+      "Middling tides, deal 20270108",
+      "10 11 6 11 10 9",
+    ),
+    ("/?tides=neap&deal=99999999", "Neap tides, deal 99999999", "11 12 12 7 10 9"),
+    ("/?x=%E0%A4%A&tides=spring&deal=42&deal=7#top", "Spring tides, deal 42", spring_42_lengths),
+  )
+  expect shows_start(open_tab(address), deal, ropes)
+}
+
+// The first shuffle of each of these is passed over.
+test "a link saves just what its tides and number do in New game" {
+  (level, number) = each(("neap", "5"), ("middling", "20270108"), ("spring", "1"))
+  mine = open_tab("/", browser: "mine")
+  mine.click("New game")
+  mine.click(css("[value={level}]"))
+  mine.type("Deal number", number)
+  mine.click("Deal")
+  friends = open_tab("/?tides={level}&deal={number}", browser: "a friend's")
+  expect friends.stored(:local, "voyage") == mine.stored(:local, "voyage")
+  expect lengths(friends) == lengths(mine)
+}
+
+test "a link that names no deal opens as the plain address does, and says so" {
+  query = each(
+    "tides=spring",
+    "deal=42",
+    "tides=king&deal=42",
+    "tides=spring&deal=0",
+    "tides=spring&deal=100000000",
+    "tides=spring&deal=4x",
+    "tides&deal=",
+  )
+  tab = open_tab("/?{query}")
+  wait(1m)
+  expect shows_start(tab, "Neap tides, deal 1", dealt_lengths) and tab.is_visible(no_deal)
+  expect tab.stored(:local, "voyage") is none and tab.address() == "/"
+}
+
+test "other parameters alone aren't a link" {
+  tab = open_tab("/?from=chat")
+  expect shows_start(tab, "Neap tides, deal 1", dealt_lengths) and not tab.is_visible(no_deal)
+  expect tab.stored(:local, "voyage") is none and tab.address() == "/?from=chat"
+}
+
+test "a link that names no deal leaves a game alone" {
+  played = save(:neap, "o6C -")
+  tab = open_over(played, "/?tides=spring")
+  expect tab.is_visible(no_deal) and tab.is_visible("Hour 1 of 24") and not is_asking(tab)
+  expect tab.stored(:local, "voyage") == played
+}
+
+test "after a win, a link deals at once, even the same deal, and the win still counts" {
+  (address, deal, ropes) = each(
+    ("/?tides=middling&deal=7", "Middling tides, deal 7", "6 11 9 10 10 10"),
+    ("/?tides=neap&deal=1", "Neap tides, deal 1", dealt_lengths),
+  )
+  won = recording(:neap).steps
+  tab = open_over(save(:neap, won[..won.size - 1]), "/")
+  tab.click("Draw")
+  tab.visit(address)
+  expect shows_start(tab, deal, ropes)
+  tab.click("New game")
+  expect tab.texts(css(".record")) == ["1 won, best 23 moves", "Not won yet", "Not won yet"]
+}
+
+test "a linked game outlasts a reload, and so does the deal that follows it" {
+  tab = open_tab("/?tides=neap&deal=1")
+  shift(tab, "shell 4 on the coil", "Curlew")
+  tab.click("Draw")
+  tab.reload()
+  expect lengths(tab) == "11 12 11 10 12 11" and tab.is_visible("Hour 1 of 24")
+  expect tab.address() == "/?tides=neap&deal=1" and not is_asking(tab)
+  tab.click("New game")
+  tab.type("Deal number", "2")
+  tab.click("Deal")
+  tab.reload()
+  expect shows_start(tab, "Neap tides, deal 2", "12 12 7 11 9 11") and tab.address() == "/"
+}
+
+test "a linked game's win outlasts a reload" {
+  won = recording(:neap).steps
+  tab = open_over(save(:neap, won[..won.size - 1]), "/?tides=neap&deal=1")
+  tab.click("Draw")
+  tab.reload()
+  expect tab.is_visible("The fleet is safe") and tab.address() == "/"
+}
+
+fn games_worth_keeping() -> List<Text> {
+  [save(:neap, "o6C"), save(:neap, "-"), save_with_waiting(:neap, "", "o6C -")]
+}
+
+test "a link to the deal that's being played carries on with it" {
+  played = games_worth_keeping()[each(0..3)]
+  tab = open_over(played, "/?tides=neap&deal=1")
+  expect not is_asking(tab)
+  expect tab.stored(:local, "voyage") == played
+}
+
+test "a link asks before it erases a game that's begun, lost or waiting for Redo" {
+  played = games_worth_keeping()[each(0..3)]
+  tab = open_over(played, spring_42)
+  expect tab.is_visible("Open spring deal 42?")
+  expect tab.is_visible("Dealing ends the game that you're playing.")
+  expect tab.stored(:local, "voyage") == played
+  tab.click("Erase and deal")
+  expect shows_start(tab, "Spring tides, deal 42", spring_42_lengths)
+  expect tab.address() == spring_42 and not tab.is_visible(not_opened)
+}
+
+test "a link asks if just its tides or just its number differ" {
+  tab = open_over(save(:neap, "o6C"), each("/?tides=middling&deal=1", "/?tides=neap&deal=2"))
+  expect is_asking(tab)
+}
+
+test "a no, Escape or a stray Enter keeps the game, and a reload doesn't ask again" {
+  played = save(:neap, "o6C -")
+  key = each("", "escape", "enter")
+  tab = open_over(played, spring_42)
+  if key == "" { tab.click("Keep this game") } else { tab.press(key) }
+  expect tab.address() == "/" and not is_asking(tab) and not tab.is_visible(not_opened)
+  tab.reload()
+  expect tab.stored(:local, "voyage") == played and not is_asking(tab)
+}
+
+test "a yes can't erase a game that another tab has since changed" {
+  is_heard = each(true, false)
+  later = save(:neap, "o6C - o6D")
+  tab = open_over(save(:neap, "o6C"), spring_42)
+  tab.store(:local, "voyage", later, is_heard: is_heard)
+  if not is_heard { tab.click("Erase and deal") }
+  expect tab.stored(:local, "voyage") == later and lengths(tab) == "11 12 11 14 12 11"
+  expect tab.is_visible(not_opened) and not is_asking(tab) and tab.address() == "/"
+}
+
+test "of two tabs that ask about two links, the one that's answered keeps its deal" {
+  first = open_over(save(:neap, "o6C"), "/?tides=middling&deal=7")
+  second = open_tab(spring_42)
+  expect is_asking(first)
+  second.click("Erase and deal")
+  for tab in [first, second] {
+    expect shows_start(tab, "Spring tides, deal 42", spring_42_lengths)
+  }
+
+  expect first.address() == "/" and second.address() == spring_42
+}
+
+test "a tab gives up its link when another tab deals" {
+  first = open_tab("/?tides=middling&deal=7")
+  _ = open_tab(spring_42)
+  first.reload()
+  expect shows_start(first, "Spring tides, deal 42", spring_42_lengths)
+}
+
+test "a link opens when nothing can be saved" {
+  tab = open_blank_tab()
+  tab.set_storage_full(true)
+  tab.visit(spring_42)
+  expect shows_start(tab, "Spring tides, deal 42", spring_42_lengths)
+}
