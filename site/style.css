@@ -36,6 +36,15 @@ dialog {
   background: #2c5163;
 }
 
+/* Toasts keep clear of the buttons at the office's foot. On a phone, they go just above them. */
+.toasts {
+  --toasts-inset: auto auto 12px 12px;
+}
+
+@media (width < 860px) and (height >= 480px), (width < 520px) {
+  .toasts { --toasts-inset: auto 12px 60px auto; }
+}
+
 h2 {
   font-family: var(--font-heading);
   letter-spacing: 0;

@@ -54,6 +54,7 @@ aside {
 
 footer {
   display: flex;
+  flex-wrap: wrap;
   order: 2;
   gap: 6px;
   margin-top: auto;
@@ -61,6 +62,7 @@ footer {
 
 footer button {
   flex: 1;
+  padding-inline: 6px;
 }
 
 @media (height < 720px) {

@@ -9,10 +9,12 @@ import ./lookout
 import ./new_game { NewGame }
 import ./outcome { Outcome }
 import ./session
-import ./sharing
+import ./sharing { BrowserCopier, Copier, CopyByHand }
 import ./spyglass
 import ./tide_chart { TideChart }
 import ./warning { Outlook, Warning }
+
+with Copier = BrowserCopier {}
 
 // Start over erases nothing until the player has agreed.
 claim before session.start_over() { dialog.confirm returned true }
@@ -45,12 +47,14 @@ view Page() {
       <footer>
         <button on.click={@is_reading_help = true}>"How to play"</button>
         <button on.click={@is_choosing_deal = true}>"New game"</button>
+        <button on.click={sharing.copy_link()}>"Copy link"</button>
       </footer>
     </aside>
     if @is_choosing_deal { <NewGame on.close={@is_choosing_deal = false}/> }
     if @is_reading_help {
       <Help moves_an_hour={session.game.tides.moves_an_hour} on.close={@is_reading_help = false}/>
     }
+    <CopyByHand/>
     <dialog.ConfirmDialog/>
     <toasts.ToastList/>
   </main>

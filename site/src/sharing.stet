@@ -1,5 +1,7 @@
-// Opening a deal's link.
+// Opening a deal's link, and copying one.
+import browser
 import router
+import widgets/dialog
 import widgets/toasts
 import ./link
 import ./session
@@ -23,4 +25,45 @@ task follow_link {
   }
 
   router.replace("/")
+}
+
+// A test can't make the browser's own clipboard refuse, but it can stand in for this.
+pub port Copier {
+  put(text: Str) within forever -> copied | refused
+}
+
+pub data BrowserCopier {}
+
+pub BrowserCopier is Copier {
+  fn put(self, text: Str) -> Copier.put {
+    if await Clipboard.write(text) { :copied } else { :refused }
+  }
+}
+
+// The link that the browser wouldn't copy.
+var refused: Text? = none
+
+pub action copy_link() {
+  skip if running
+
+  // Every change to the game is saved, so copying makes none.
+  claim never uses Storage
+
+  address = window.origin + window.location.pathname + link.query(session.current.deal)
+  if await Copier.put(address) == :copied {
+    toasts.show("Link copied.", kind: :success)
+  } else {
+    @refused = address
+  }
+}
+
+pub view CopyByHand() {
+  if @refused is some(address) {
+    <dialog.Dialog aria-label="Copy this link" on.close={@refused = none}>
+      <h2>"Copy this link"</h2>
+      <p>"This browser wouldn't copy it, so select it and copy it by hand."</p>
+      <p id="link">{address}</p>
+      <button class="primary" on.click={@refused = none}>"Done"</button>
+    </dialog.Dialog>
+  }
 }

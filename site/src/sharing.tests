@@ -1,5 +1,5 @@
-import test_tabs { BrowserTab, css, open_blank_tab, open_tab, role, wait }
-import ./helpers { dealt_lengths, lengths, shift, warnings }
+import test_tabs { BoundingBox, BrowserTab, css, open_blank_tab, open_tab, role, wait }
+import ./helpers { chosen, dealt_lengths, encloses, hour_button, lengths, shift, warnings }
 import ./recorded { recording, save, save_with_waiting }
 
 with test_tabs
@@ -198,4 +198,82 @@ test "a link opens when nothing can be saved" {
   tab.set_storage_full(true)
   tab.visit(spring_42)
   expect shows_start(tab, "Spring tides, deal 42", spring_42_lengths)
+}
+
+// The test's own site has no fixed name, so this gives what follows it.
+fn after_site(address: Str) -> Text {
+  (scheme, rest) = address.cut_text("://")
+  expect scheme.starts_with("http")
+  site_and_path = rest else panic("that isn't a whole address")
+  "/{site_and_path.cut('/').1 else panic("the address has no path")}"
+}
+
+fn copy_from(tab: BrowserTab) -> Text {
+  tab.click("Copy link")
+  expect tab.is_visible("Link copied.") and not is_asking(tab)
+  after_site(tab.copied() else panic("nothing was copied"))
+}
+
+test "Copy link gives the tides and the number, and no other part of the address" {
+  tab = open_tab("/?deal=20270108&from=chat&tides=middling#top")
+  expect copy_from(tab) == "/?tides=middling&deal=20270108"
+  tab.click("New game")
+  tab.type("Deal number", "2")
+  tab.click("Deal")
+  expect copy_from(tab) == "/?tides=middling&deal=2"
+}
+
+test "copying changes nothing in the game, and a friend starts from the deal" {
+  tab = open_tab("/")
+  shift(tab, "shell 4 on the coil", "Curlew")
+  for button in ["Draw", css(".draw"), "Undo"] { tab.click(button) }
+  for control in [hour_button(3), "shell 5 on Fulmar"] { tab.click(control) }
+  before = tab.stored(:local, "voyage")
+  copied = copy_from(tab)
+  expect copied == "/?tides=neap&deal=1" and tab.address() == "/"
+  expect tab.is_visible("Hour 1 of 24") and lengths(tab) == "11 12 11 10 12 11"
+  expect tab.is_visible("4 moves left this hour") and tab.is_enabled("Redo")
+  expect tab.count(css(".held")) == 1 and chosen(tab) == "+3"
+  expect tab.stored(:local, "voyage") == before
+  expect shows_start(open_tab(copied, browser: "a friend's"), "Neap tides, deal 1", dealt_lengths)
+}
+
+test "Copy link works after a win or a loss" {
+  ended = save(:spring, each(recording(:spring).steps[..], "-"))
+  tab = open_over(ended, "/")
+  expect copy_from(tab) == "/?tides=spring&deal=1"
+  expect tab.count(css("#outcome")) == 1 and tab.stored(:local, "voyage") == ended
+}
+
+type Refusing {}
+
+Refusing is Copier {
+  fn put(self, _text: Str) -> Copier.put { :refused }
+}
+
+test "a browser that won't copy shows the whole link" with Copier = Refusing {} {
+  (width, height) = each((375, 667), (568, 320))
+  tab = open_tab(spring_42)
+  tab.set_reduced_motion(true)
+  tab.resize(width, height)
+  tab.click("Copy link")
+  expect tab.texts(css("#link")).map(it => after_site(it)) == [spring_42]
+  expect not tab.is_visible("Link copied.") and not tab.overflows_horizontally(css("#link"))
+  window = BoundingBox { x: 0.0, y: 0.0, width: F64(width), height: F64(height) }
+  expect encloses(window, tab.bounding_box(css("#link")))
+  tab.click("Done")
+  expect shows_start(tab, "Spring tides, deal 42", spring_42_lengths)
+}
+
+test "Copy link is by New game, and its answer is in view and covers neither" {
+  (width, height) = each((1280, 720), (375, 667), (320, 568), (700, 900), (568, 320))
+  tab = open_tab("/")
+  tab.set_reduced_motion(true)
+  tab.resize(width, height)
+  tab.click("Copy link")
+  window = BoundingBox { x: 0.0, y: 0.0, width: F64(width), height: F64(height) }
+  answer = tab.bounding_box(css(".toast", showing: "Link copied."))
+  expect encloses(window, answer) and not tab.overflows_horizontally(css("html, aside, footer *"))
+  expect tab.texts(css("footer button")) == ["How to play", "New game", "Copy link"]
+  expect not tab.bounding_boxes(css("footer button")).any(it => it.overlaps(answer))
 }
