@@ -191,6 +191,43 @@ test "at 375 by 667, looking ahead, a move and a draw need no scrolling" {
   expect counts(tab) == "0 0 1 1 1 0"
 }
 
+test "at 375 by 667, the hour is in view with all that play needs, and with Go back" {
+  set_time_limit(2m)
+  tab = open_tab("/")
+  tab.set_reduced_motion(true)
+  tab.resize(375, 667)
+  wait(1s)
+  for (targets, hour) in [
+    ("shell 3 on Avocet, Put on Curlew", 0),
+    ("Draw", 1),
+    ("star 2 on Bittern, Put on Avocet, Draw", 2),
+    ("Draw", 3),
+  ] {
+    for target in targets.split_text(", ") { tab.tap(target) }
+    wait(100ms)
+    expect tab.is_visible(css("#hour")) and tab.texts(css("#hour")) == ["Hour {hour} of 24"]
+    check_unscrolled(tab, 375, 667, "#hour, #prompt, .hour, #dead-end, .go-back")
+  }
+
+  expect tab.is_enabled("Go back to hour 2")
+}
+
+test "on any upright phone, the hour shares one line with the moves, to the end of a game" {
+  set_time_limit(2m)
+  won = recording(:neap).steps
+  (steps, hour) = each((won[..won.size - 1], 23), (won[..], 24), ("-", 1))
+  tab = open_tab("/")
+  tab.set_reduced_motion(true)
+  tab.store(:local, "voyage", save(:neap, steps))
+  for (width, height) in [(320, 568), (375, 667), (390, 750), (768, 1024)] {
+    tab.resize(width, height)
+    wait(100ms)
+    expect tab.is_visible(css("#hour")) and tab.texts(css("#hour")) == ["Hour {hour} of 24"]
+    check_unscrolled(tab, width, height, "#hour")
+    expect (width, tab.bounding_box(css("#moves-left")).height < 24.0) == (width, true)
+  }
+}
+
 test "on a phone, either way up, a dead end and Go back need no scrolling, nor does the placard's" {
   set_time_limit(4m)
   steps: Text = each(neap_dead_end, "{neap_dead_end} -", "o6C - o6D - - A4D B3A D1C F0E -")

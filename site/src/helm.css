@@ -14,6 +14,11 @@ section {
   flex: 1;
 }
 
+#hour {
+  display: none;
+  color: var(--brass);
+}
+
 .token {
   width: 16px;
   height: 16px;
@@ -58,6 +63,12 @@ button {
 .risky {
   border-color: var(--alarm);
   color: var(--alarm);
+}
+
+/* On an upright phone, the tide table's heading is out of view, so the hour is here too. */
+@media (width < 860px) and (height >= 480px), (width < 520px) {
+  #hour { display: block; }
+  #moves-left strong { text-align: end; }
 }
 
 @media (width < 640px) {

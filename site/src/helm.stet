@@ -1,6 +1,7 @@
 // The hour's moves, a line on what to do next, and the buttons that drive the game.
 import icons { Icon }
 import ./session
+import ./tides { last_hour }
 
 pub view Helm() {
   live is_safe = session.game.warning().is_empty()
@@ -8,6 +9,7 @@ pub view Helm() {
 
   <section aria-label="Controls">
     <p id="moves-left">
+      <b id="hour">"Hour {session.game.hour()} of {last_hour}"</b>
       <strong>"{@moves_left.with_noun("move", "moves")} left this hour"</strong>
       for move in 0..session.game.tides.moves_an_hour {
         <span class="token" class.used={move >= @moves_left}></span>
