@@ -54,6 +54,11 @@ pub view Help(moves_an_hour: u8, on.close) {
         "Steps that you undo or go back over wait for Redo, even after a reload. Taking the next "
         "one by hand keeps the rest. Any other step drops them, as do Start over and a deal."
       </Rule>
+      <Rule title="Links">
+        "Copy link copies this deal's address, to send to a friend or keep as a bookmark. It gives "
+        "the same cards, and holds none of your moves. A link to another deal asks before it ends "
+        "a game that you've begun and not won."
+      </Rule>
     </div>
     <details>
       <summary>"Playing by keyboard"</summary>

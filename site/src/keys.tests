@@ -48,11 +48,11 @@ test "holding D draws once, and the keys rest while the help is open" {
   expect tab.count(role(:dialog)) == 0 and tab.is_visible("Hour 1 of 24")
 }
 
-test "the help explains looking ahead and the ways back, and lists their keys" {
+test "the help explains looking ahead, the ways back and links, and lists their keys" {
   tab = open_tab("/")
   for control in ["How to play", css("summary")] { tab.click(control) }
   expect tab.texts(css(".rules h3"))[5..]
-    == ["Look ahead", "Choose an hour", "Dead ends", "Go back", "Redo"]
+    == ["Look ahead", "Choose an hour", "Dead ends", "Go back", "Redo", "Links"]
   for label in ["Redo", "Look later", "Look sooner"] { expect tab.has_text(css(".keys"), label) }
 }
 
