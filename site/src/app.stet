@@ -5,6 +5,7 @@ import ./harbor { Harbor }
 import ./helm { Helm }
 import ./help { Help }
 import ./keys
+import ./link
 import ./lookout
 import ./new_game { NewGame }
 import ./outcome { Outcome }
@@ -12,12 +13,21 @@ import ./session
 import ./sharing { BrowserCopier, Copier, CopyByHand }
 import ./spyglass
 import ./tide_chart { TideChart }
+import ./voyage
 import ./warning { Outlook, Warning }
 
 with Copier = BrowserCopier {}
 
 // Start over erases nothing until the player has agreed.
 claim before session.start_over() { dialog.confirm returned true }
+
+// A link's cards come from the same function as New game's.
+claim before session.begin_linked(deal) { voyage.deal returned deal }
+
+// A link only erases a game that has nothing to lose, unless the player has agreed.
+claim before session.begin_linked(_) {
+  link.effect returned :deal_at_once or dialog.confirm returned true
+}
 
 view Page() {
   var is_choosing_deal = false

@@ -158,8 +158,10 @@ pub action open_link(take deal: Deal) {
     )
   }
 
-  if is_wanted { _ = begin(deal) }
+  if is_wanted { begin_linked(deal) }
 }
+
+pub fn begin_linked(take deal: Deal) { _ = begin(deal) }
 
 // The pilot hands the player the cards to move, and leaves the move to them.
 pub fn ask_pilot() {
