@@ -51,6 +51,7 @@ Without the coil, rope could never be taken in on a rising tide, and the limit o
 - A save's seed is trusted, so a save that's edited by hand may not be winnable, or be the deal that its number names. If hints win from none of its hours, Go back isn't offered.
 - Dead ends and the way back are sought in a worker. If none can be loaded, the page searches by itself, and pauses while it does.
 - A tab that's still running the release before Redo drops any waiting steps when it saves.
+- A tab that was asleep while another tab dealt or won still has its link in the address bar. Reloading it opens that link again, which asks first if a game would be lost.
 - On a phone, only the top seven cards of a long coil can be read.
 
 ## What's proved
@@ -73,6 +74,9 @@ These hold for every shuffle and every sequence of steps.
 - The stock's order can't sway the pilot: two games that look the same get the same advice, and the same word on a dead end.
 - A tab's change is only written if the saved game that it finds has the deal, the steps and the waiting steps that the tab showed. That every button goes through this check, and that the tab then catches up, is only tested.
 - The step that starts a game over only ever follows a yes to a question. That the button has no other way to erase a game is only tested, as are the question's words and New game's warning.
+- **The step that deals a link's game only follows a yes, or a finding that the game has no steps or is won.** That finding never calls for a question over such a game, or over the link's own deal. That it's made of the game that's showing, and that a link has no other way to erase a game, is only tested.
+- A link's deal comes from the function that New game uses. A deal's tides and number, written as text, read back as themselves, and nothing else reads as a deal but a level's name and digits in range. Putting them in an address, and getting them from there to the dealing, is only tested.
+- Copy link doesn't use the saved game's storage. That it also leaves held cards and the chosen hour alone is only tested.
 - Neighbors that have collided are given the same depth and places side by side, and no others are moved toward each other. Turning that into pixels is only tested.
 - Logging a win counts its deal once, keeps its fewest moves, and loses no other win.
 
@@ -89,9 +93,10 @@ A save's steps, taken and waiting, are checked as it's read, and one that isn't 
 - The pack's suits and values, every hour of the tide tables, and each level's moves an hour.
 - All that the page says and draws. In a position at each hour of each level, a test reads the cards off the screen, and works out the lengths, the warning, the counts, an outlook and the placard from them. Another has eight hazards at once, which is the most there can be, and another plays a whole game.
 - Clicks, drags, touch, keys, the Undo, Redo and Go back buttons, when the chosen hour returns to +1, saving, two tabs at once, when a win is logged, and the counts of moves and wins that are shown.
+- What Copy link copies and says, the notice for a bad link, and when a link leaves the address bar. A stand-in plays the browser that won't copy. By hand, Chromium showed the link both when its clipboard refused and when it had none.
 - That cards which are put on a rope or its bollard join that rope, or stay where they were.
 - That no button erases a game that has steps and isn't won without a warning, even by a double click or a second Enter.
-- That a phone held sideways needs no scrolling, through a whole game at two sizes, and in four positions at six. That looking ahead needs none at 375 by 667, and that a dead end and Go back need none at six sizes of phone.
+- That a phone held sideways needs no scrolling, through a whole game at two sizes, and in four positions at six. That looking ahead needs none at 375 by 667, that the hour is in view at four upright sizes, and that a dead end and Go back need none at six sizes of phone.
 - That a draw doesn't wait for the search for a dead end, that Hint agrees with it, and that an answer is never shown for another game. The tests' workers are simulated. In Chromium, by hand, 30 lost games each got their notice within 0.4 seconds and their way back within one.
 - That just the pairs of boats which the placard names are drawn touching, and that no nameplate is covered by another or by the placard, at four sizes of window.
 - That a deal's number gives the cards that it always has, for 42 numbers on each level, and that a win saved on each level still replays.
@@ -104,11 +109,11 @@ It's all in site/src, with each file's tests and styles beside it.
 | Part | Files |
 |-|-|
 | The rules | cards, fleet, tableau, tides, hazards, game |
-| Other plain functions | pilot, way_out, way_back, voyage, logbook, layout, words |
-| State and input | session, spyglass, lookout, carrying, keys |
+| Other plain functions | pilot, way_out, way_back, voyage, logbook, link, layout, words |
+| State and input | session, sharing, spyglass, lookout, carrying, keys |
 | The picture | harbor, sky, town, quay, forecast, boats, bunting, card_face, handles |
 | Panels and dialogs | app, helm, warning, dead_end, tide_chart, outcome, new_game, help |
 
 A game is saved as its seed, its steps and any that wait, so a change to the dealing or the tide tables changes saved games. A change to the pilot can change which shuffle a deal's number gives. recorded.tests holds what the first release did, so that such a change fails a test. To give better hints, change `pilot.hint`, which dealing doesn't use. Hints must still win every deal, since Go back relies on that.
 
-The page uses Stet's look, icons, dialog and shortcuts, and the `dragging` helper of extra/sortable. It leaves extra/sortable's lists, which move one row to any position, where this game moves a run to an end. It leaves extra/undo, since the saved steps already give an Undo and a Redo that outlast a reload, and toasts, since a hint has to stay up for as long as its card is held.
+The page uses Stet's look, icons, dialog, toasts and shortcuts, and the `dragging` helper of extra/sortable. It leaves extra/sortable's lists, which move one row to any position, where this game moves a run to an end. It leaves extra/undo, since the saved steps already give an Undo and a Redo that outlast a reload. Toasts speak of links, but not of hints, since a hint has to stay up for as long as its card is held.
