@@ -56,31 +56,44 @@ Without the coil, rope could never be taken in on a rising tide, and the limit o
 
 ## What's proved
 
-These hold for every shuffle and every sequence of steps.
+These hold for every shuffle and every sequence of steps. They're about the functions behind the page. **That the page gives those functions the game that's showing, and shows their answers, is only tested.** So are which function a button calls, and the browser's storage.
+
+### Cards, ropes and the tide
 
 - **Every card is in exactly one place:** a rope, the coil or the stock.
 - **A rope's length is the sum of its cards.** No length is stored, so that's also how it's defined. The length that's foretold for a move is the one that it gives.
 - **The harbor warning names every boat that would snap or collide at the next step,** and no other, each for the right reason, and says nothing twice. If you draw, just what it said happens.
-- **An hour's outlook names just the boats that would snap or collide then if nothing moved,** each for the right reason, and its count is the number of those boats. The next hour's is the harbor warning. Which hour is shown, and the margins, are only tested.
+- **An hour's outlook names just the boats that would snap or collide then if nothing moved,** each for the right reason, and its count is the number of those boats. The next hour's is the harbor warning. The margins, such as "1 short", are only tested.
 - A move or a draw is accepted if the rules above allow it, and not otherwise. So only a run, or the coil's top card, can be lifted. A refused step changes nothing.
 - A move never puts a card on one that it doesn't match. It keeps its run in order, leaves the other piles alone, and uses one of the hour's moves.
 - A draw puts the stock's top card on the coil, moves the tide on by one hour, restores the moves, and leaves the ropes as they were.
 - A draw that doesn't lose leaves every rope reaching the water, and no neighbors with over 10 fathoms of slack between them. A win takes 24 such draws, and no game is lost with the whole fleet safe.
+- Boats that have collided are placed side by side at one depth, and no others are moved toward each other. Turning that into pixels is only tested.
+
+### Undo, hints and the way back
+
 - A game's position is its steps played from the deal, and Undo brings back the very position that the last one was taken in.
 - **Redo brings back the very position that Undo left.** Undo and Go back lose no step, and each one that waits is legal in its turn. Taking the next of them keeps the rest, any other step drops them, and a refused one drops none.
-- **The search for a dead end says yes just when no legal moves could clear the warning,** and no move gets out of one. The steps that it's meant to start from end with the draw that began the hour. That the page asks it about those, and shows its answer, is only tested.
-- **Taking every hint wins from the hour that's found for Go back,** and from no later hour of the steps that were searched. Every deal's hour 0 qualifies. That the page searches the whole game, and that its button goes there, is only tested.
-- A hint only gives up when no legal moves within the hour would clear the warning.
-- The stock's order can't sway the pilot: two games that look the same get the same advice, and the same word on a dead end.
-- A tab's change is only written if the saved game that it finds has the deal, the steps and the waiting steps that the tab showed. That every button goes through this check, and that the tab then catches up, is only tested.
-- The step that starts a game over only ever follows a yes to a question. That the button has no other way to erase a game is only tested, as are the question's words and New game's warning.
-- **The step that deals a link's game only follows a yes, or a finding that the game has no steps or is won.** That finding never calls for a question over such a game, or over the link's own deal. That it's made of the game that's showing, and that a link has no other way to erase a game, is only tested.
-- A link's deal comes from the function that New game uses. A deal's tides and number, written as text, read back as themselves, and nothing else reads as a deal but a level's name and digits in range. Putting them in an address, and getting them from there to the dealing, is only tested.
-- Copy link doesn't use the saved game's storage. That it also leaves held cards and the chosen hour alone is only tested.
-- Neighbors that have collided are given the same depth and places side by side, and no others are moved toward each other. Turning that into pixels is only tested.
-- Logging a win counts its deal once, keeps its fewest moves, and loses no other win.
+- **The search calls an hour a dead end just when no legal moves from its start could clear the warning.** No move gets out of one.
+- **Taking every hint wins from the hour that's found for Go back,** and from the start of no later hour that was played. Every deal's hour 0 qualifies.
+- The search for a hint only gives up when no legal moves within the hour would clear the warning. That its moves do clear it is only tested.
+- Hints can't peek at the stock's order: two games that look the same get the same hint, and the same word on a dead end.
 
-The proofs don't cover which function a click calls, the browser's storage, or what's drawn. They take the cards' suits and values, the tide tables and each level's moves an hour as given. Taking a step in a position is proved never to panic, but the rest is about calls that return, so it doesn't say that dealing, a hint or a search always finishes.
+### Keeping a game, and links
+
+The aim is that no game that's begun and isn't won is erased without a warning. Only parts of that are proved. That there's no other way to erase a game is only tested, as are New game's warning and the words of each question.
+
+- **Start over only erases the game after a yes.**
+- **A link only deals after a yes, or after a check that there's nothing to lose.** The check passes only a game that's won, or has no steps taken or waiting. There's no question over such a game, or if the link is to the deal that's being played.
+- A tab's change is only written if the saved game has the deal, the steps and the waiting steps that the tab expects. That it expects the game that it showed, checks before every change, and otherwise catches up, is only tested.
+- Logging a win counts its deal once, keeps its fewest moves, and loses no other win.
+- A link's tides and number are read correctly from their text. Only a level's name, with digits that are in range, names a deal.
+- A link's deal has been through the check, below, that it can be won. **That it's the deal which the link names, with the same cards as in New game, is only tested,** as is the address that Copy link writes.
+- Copy link never touches the saved game. That it also leaves held cards and the chosen hour alone is only tested.
+
+### What the proofs assume
+
+They take the cards' suits and values, the tide tables and each level's moves an hour as given. Taking a step in a position is proved never to panic, but nothing says that dealing, a hint or a search always finishes. The proofs about Start over, a link's dealing and Copy link rely on Stet's experimental model of a page.
 
 ## What's checked as it runs
 
@@ -93,9 +106,9 @@ A save's steps, taken and waiting, are checked as it's read, and one that isn't 
 - The pack's suits and values, every hour of the tide tables, and each level's moves an hour.
 - All that the page says and draws. In a position at each hour of each level, a test reads the cards off the screen, and works out the lengths, the warning, the counts, an outlook and the placard from them. Another has eight hazards at once, which is the most there can be, and another plays a whole game.
 - Clicks, drags, touch, keys, the Undo, Redo and Go back buttons, when the chosen hour returns to +1, saving, two tabs at once, when a win is logged, and the counts of moves and wins that are shown.
-- What Copy link copies and says, the notice for a bad link, and when a link leaves the address bar. A stand-in plays the browser that won't copy. By hand, Chromium showed the link both when its clipboard refused and when it had none.
+- What Copy link copies and says, the notice for a bad link, and when a link leaves the address bar. A stand-in plays the browser that won't copy. By hand, Chromium showed the link when its clipboard was denied, and still copied it on a page that isn't secure.
 - That cards which are put on a rope or its bollard join that rope, or stay where they were.
-- That no button erases a game that has steps and isn't won without a warning, even by a double click or a second Enter.
+- That no button erases a game that has steps and isn't won without a warning, even by a double click or a second Enter. A slower second tap is a new one, so after Go back it can draw from the stock beneath, which may drop the waiting steps.
 - That a phone held sideways needs no scrolling, through a whole game at two sizes, and in four positions at six. That looking ahead needs none at 375 by 667, that the hour is in view at four upright sizes, and that a dead end and Go back need none at six sizes of phone.
 - That a draw doesn't wait for the search for a dead end, that Hint agrees with it, and that an answer is never shown for another game. The tests' workers are simulated. In Chromium, by hand, 30 lost games each got their notice within 0.4 seconds and their way back within one.
 - That just the pairs of boats which the placard names are drawn touching, and that no nameplate is covered by another or by the placard, at four sizes of window.
