@@ -9,11 +9,22 @@
 //     coil     star 4, anchor 3, shell 1, star 6, anchor 3, anchor 1, shell 4
 //
 // The first cards to be drawn are a shell 4, an anchor 5 and a fish 5.
-import test_tabs { BoundingBox, BrowserTab, css, wait }
+import test_tabs { BoundingBox, BrowserTab, css, open_blank_tab, wait }
 import extra/sortable/dragging { Point }
 
 pub const boat_names: List<Text> = ["Avocet", "Bittern", "Curlew", "Dunlin", "Eider", "Fulmar"]
 pub const dealt_lengths = "11 12 7 10 12 11"
+
+// A touch screen gets taller buttons than a mouse does.
+pub fn open_device(width: Int, height: Int, has_touch: Bool = true) -> BrowserTab {
+  tab = open_blank_tab()
+  if has_touch { tab.add_touch_screen() }
+  tab.set_reduced_motion(true)
+  tab.resize(width, height)
+  tab.visit("/")
+  wait(100ms)
+  tab
+}
 
 pub fn number(text: Str) -> Int { text.to_int() else panic("that isn't a number") }
 
@@ -64,6 +75,21 @@ pub fn drag_to(tab: BrowserTab, cards: Str, point: Point) {
   tab.pointer_down()
   tab.point_at(css("main"), point.x, point.y)
   tab.pointer_up()
+}
+
+// This takes a point in the window, however the page has been scrolled.
+pub fn tap_at(tab: BrowserTab, point: Point) {
+  page = tab.bounding_box(css("main"))
+  tab.finger_down(css("main"), point.x - page.x, point.y - page.y)
+  tab.finger_up()
+}
+
+// Four numbers in a row give a point just inside each corner.
+pub fn corner(box: BoundingBox, turn: Int, inset: F64 = 1.0) -> Point {
+  Point {
+    x: box.x + if turn % 2 == 0 { inset } else { box.width - inset },
+    y: box.y + if turn % 4 < 2 { inset } else { box.height - inset },
+  }
 }
 
 pub fn middle(box: BoundingBox) -> Point {

@@ -1,6 +1,6 @@
-import test_tabs { BoundingBox, BrowserTab, css, open_tab, wait }
+import test_tabs { BrowserTab, css, open_tab, wait }
 import extra/sortable/dragging { Point }
-import ./helpers { click_at, dealt_lengths, drag_to, lengths, middle, prompt_shown, shift }
+import ./helpers { click_at, corner, dealt_lengths, drag_to, lengths, middle, prompt_shown, shift }
 
 with test_tabs
 
@@ -62,14 +62,6 @@ fn put_at(tab: BrowserTab, gesture: Gesture, point: Point) -> Text {
   expect tab.texts(css(".stock")) == ["24"]
   tab.press("u")
   pile
-}
-
-// Four numbers in a row give a point just inside each corner.
-fn corner(box: BoundingBox, turn: Int) -> Point {
-  Point {
-    x: box.x + if turn % 2 == 0 { 1.0 } else { box.width - 1.0 },
-    y: box.y + if turn % 4 < 2 { 1.0 } else { box.height - 1.0 },
-  }
 }
 
 test "all of a bollard counts as its rope, and the coil and its quay as the coil, by any gesture" {
