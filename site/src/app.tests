@@ -1,6 +1,6 @@
 import test_tabs { BoundingBox, BrowserTab, css, open_tab, wait }
 import ./helpers {
-  boat_names, chosen, counts, encloses, hour_button, neap_dead_end, number, prompt_shown,
+  boat_names, chosen, counts, eight_hazards, encloses, hour_button, neap_dead_end, number, prompt_shown,
 }
 import ./recorded { recording, save }
 
@@ -124,7 +124,6 @@ test "on a phone that's held sideways, taking every hint wins with no scrolling"
 
 test "on any phone held sideways, all that play needs is in view, and no placard hides it" {
   set_time_limit(4m)
-  eight_hazards = "o6C - o6D - - A4D B3A D1C F0E"
   steps: Text = each("", eight_hazards, "{eight_hazards} -", recording(:neap).steps)
   tab = open_tab("/")
   tab.set_reduced_motion(true)
@@ -230,7 +229,7 @@ test "on any upright phone, the hour shares one line with the moves, to the end 
 
 test "on a phone, either way up, a dead end and Go back need no scrolling, nor does the placard's" {
   set_time_limit(4m)
-  steps: Text = each(neap_dead_end, "{neap_dead_end} -", "o6C - o6D - - A4D B3A D1C F0E -")
+  steps: Text = each(neap_dead_end, "{neap_dead_end} -", "{eight_hazards} -")
   tab = open_tab("/")
   tab.set_reduced_motion(true)
   tab.store(:local, "voyage", save(:neap, steps))

@@ -9,8 +9,10 @@
 //     coil     star 4, anchor 3, shell 1, star 6, anchor 3, anchor 1, shell 4
 //
 // The first cards to be drawn are a shell 4, an anchor 5 and a fish 5.
+import json
 import test_tabs { BoundingBox, BrowserTab, css, open_blank_tab, wait }
 import extra/sortable/dragging { Point }
+import ./voyage { Voyage }
 
 pub const boat_names: List<Text> = ["Avocet", "Bittern", "Curlew", "Dunlin", "Eider", "Fulmar"]
 pub const dealt_lengths = "11 12 7 10 12 11"
@@ -48,6 +50,13 @@ pub fn wait_for_lookout() { wait(50ms) }
 // These end in dead ends, in hour 3 of the first neap deal and in hour 2 of the first spring one.
 pub const neap_dead_end = "A4C - B3A - -"
 pub const spring_dead_end = "B2C - C0A A3C -"
+
+// Six boats can't have more than eight hazards, which these steps bring about in hour 3.
+pub const eight_hazards = "o6C - o6D - - A4D B3A D1C F0E"
+
+pub fn saved_game(tab: BrowserTab) -> Voyage {
+  json.decode<Voyage>(tab.stored(:local, "voyage") else panic("no game has been saved"))
+}
 
 pub fn prompt_shown(tab: BrowserTab) -> Text { tab.texts(css("#prompt")).join("") }
 
