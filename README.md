@@ -33,6 +33,7 @@ Without the coil, rope could never be taken in on a rising tide, and the limit o
 - A dead end and a lost game offer **Go back to hour N**, the latest hour from whose start, as it was played, taking every hint wins. Only finding N, and dealing, use the stock's order.
 - Steps that Undo, Take back the draw or Go back removed wait for **Redo**, which retakes one at a time, like any other step. Taking the next of them by hand keeps the rest. Any other step that's allowed drops them all, as do Start over and a deal.
 - Waiting steps are part of the game. They're saved, tabs share them, and New game warns of them.
+- **A second press on the spot where Go back or Take back the draw was takes no step, and drops none,** however late it comes. The layout keeps the stock, Draw and Redo a fingertip away from that spot, so no press on them has to be ignored. The second press may pick up a card, choose an hour, or land on a dead end's Go back.
 
 ## Links
 
@@ -108,7 +109,8 @@ A save's steps, taken and waiting, are checked as it's read, and one that isn't 
 - Clicks, drags, touch, keys, the Undo, Redo and Go back buttons, when the chosen hour returns to +1, saving, two tabs at once, when a win is logged, and the counts of moves and wins that are shown.
 - What Copy link copies and says, the notice for a bad link, and when a link leaves the address bar. A stand-in plays the browser that won't copy. By hand, Chromium showed the link when its clipboard was denied, and still copied it on a page that isn't secure.
 - That cards which are put on a rope or its bollard join that rope, or stay where they were.
-- That no button erases a game that has steps and isn't won without a warning, even by a double click or a second Enter. A slower second tap is a new one, so after Go back it can draw from the stock beneath, which may drop the waiting steps.
+- That no button erases a game that has steps and isn't won without a warning, even by a double click or a second Enter.
+- That a second press of Go back or Take back the draw takes no step and drops none, at seven fixed sizes and some drawn ones, with the page scrolled either way.
 - That a phone held sideways needs no scrolling, through a whole game at two sizes, and in four positions at six. That looking ahead needs none at 375 by 667, that the hour is in view at four upright sizes, and that a dead end and Go back need none at six sizes of phone.
 - That a draw doesn't wait for the search for a dead end, that Hint agrees with it, and that an answer is never shown for another game. The tests' workers are simulated. In Chromium, by hand, 30 lost games each got their notice within 0.4 seconds and their way back within one.
 - That just the pairs of boats which the placard names are drawn touching, and that no nameplate is covered by another or by the placard, at four sizes of window.

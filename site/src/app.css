@@ -33,8 +33,9 @@ aside {
   flex-direction: column;
   grid-area: office;
   gap: 14px;
-  padding: 4px 20px 20px;
+  padding: 0 20px 20px;
   overflow-y: auto;
+  scroll-padding-top: 140px;
 }
 
 #deal {
@@ -91,7 +92,7 @@ footer button {
 
   h1 { font-size: 19px; }
   .premise { display: none; }
-  aside { gap: 10px; padding: 10px 12px 16px; }
+  aside { gap: 10px; min-height: var(--kept-height); padding: 10px 12px 16px; }
 }
 
 /* A narrow one packs the controls, the row of hours and the notices closely, to keep them in view. */
@@ -120,6 +121,6 @@ footer button {
 
   header { margin: 0; padding: 4px 8px 0; border: 0; }
   h1 { display: none; }
-  aside { gap: 6px; padding: 0 8px 8px; scroll-padding-top: 130px; }
+  aside { gap: 6px; min-height: 0; padding: 0 8px 8px; scroll-padding-top: 130px; }
   .notices { grid-template-columns: none; }
 }

@@ -43,7 +43,7 @@ view Page() {
       </p>
     </header>
     <Harbor/>
-    <aside id="office">
+    <aside id="office" style.--kept-height="{dead_end.kept_height}px">
       if session.game.is_over() { <Outcome on.new_game={@is_choosing_deal = true}/> }
       <Helm/>
       <TideChart game={session.game}/>

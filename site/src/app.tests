@@ -1,6 +1,7 @@
 import test_tabs { BoundingBox, BrowserTab, css, open_tab, wait }
 import ./helpers {
-  boat_names, chosen, counts, eight_hazards, encloses, hour_button, neap_dead_end, number, prompt_shown,
+  boat_names, chosen, counts, eight_hazards, encloses, hour_button, neap_dead_end, number,
+  prompt_shown,
 }
 import ./recorded { recording, save }
 

@@ -29,7 +29,7 @@ test "a late second tap on Go back leaves all six steps waiting" {
     tap_twice(tab, "Go back to hour 0", turn, pause)
     expect tab.texts(css("#hour")) == ["Hour 0 of 24"] and lengths(tab) == "11 10 6 9 11 10"
     expect tab.is_visible("3 moves left this hour")
-    for _ in 0..6 { tab.tap("Redo") }
+    for _ in 0..6 { tab.click("Redo") }
     expect tab.is_visible("Trouble in hour 3")
   }
 }
@@ -71,7 +71,7 @@ fn nearest(spot: BoundingBox, to: Point) -> Point {
 fn check_second_presses(tab: BrowserTab, button: Str, place: Str) {
   tab.focus(button)
   spot = tab.bounding_box(button)
-  tab.tap(button)
+  tab.click(button)
   wait(1s)
   before = saved_game(tab)
   for control in tab.bounding_boxes(css("main button:enabled:not([id^=card-]), .face.loose")) {

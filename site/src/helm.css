@@ -1,6 +1,15 @@
+/* These stay put while the rest of the office scrolls, with a fingertip's room below the buttons.
+   So a second press of Go back, which is further down, can't land on Draw or Redo. */
 section {
+  position: sticky;
+  top: 0;
+  z-index: 1;
   display: grid;
+  order: -1;
   gap: 8px;
+  margin-bottom: -14px;
+  padding-block: 4px 16px;
+  background: var(--night);
   font-size: 14px;
 }
 
@@ -65,8 +74,10 @@ button {
   color: var(--alarm);
 }
 
-/* On an upright phone, the tide table's heading is out of view, so the hour is here too. */
+/* On an upright phone, these scroll with the page. The tide table's heading is out of view, so the
+   hour is here too. */
 @media (width < 860px) and (height >= 480px), (width < 520px) {
+  section { position: static; margin: 0; padding: 0; }
   #hour { display: block; }
   #moves-left strong { text-align: end; }
 }
@@ -76,20 +87,10 @@ button {
   .token { width: 12px; height: 12px; }
 }
 
-/* On a phone that's held sideways, these stay in view while the rest of the office scrolls. */
+/* On a phone that's held sideways, there's no room to spare, so the prompt goes below the buttons. */
 @media (height < 480px) and (520px <= width < 1000px) {
-  section {
-    position: sticky;
-    top: 0;
-    z-index: 1;
-    order: -1;
-    gap: 2px;
-    background: var(--night);
-    font-size: 13px;
-    line-height: 1.25;
-  }
-
-  #prompt { min-height: 3lh; }
+  section { gap: 2px; margin: 0; padding: 0; font-size: 13px; line-height: 1.25; }
+  #prompt { order: 1; min-height: 3lh; }
   .token { width: 10px; height: 10px; }
   #moves-left, .buttons { gap: 4px; }
   button { padding-inline: 2px; font-size: 13px; }

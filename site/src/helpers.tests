@@ -22,6 +22,7 @@ pub fn open_device(width: Int, height: Int, has_touch: Bool = true) -> BrowserTa
   tab = open_blank_tab()
   if has_touch { tab.add_touch_screen() }
   tab.set_reduced_motion(true)
+  tab.set_frame_rate(10)
   tab.resize(width, height)
   tab.visit("/")
   wait(100ms)

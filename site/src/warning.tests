@@ -13,7 +13,7 @@ with test_tabs
 test "eight hazards at once are all in the warning, and then all on the placard" {
   tab = open_tab("/")
   tab.store(:local, "voyage", save(:neap, "o6C - o6D - - A4D B3A D1C F0E"))
-  for (width, height) in [(1100, 600), (360, 700)] {
+  for (width, height, holder) in [(1100, 600, "#office"), (360, 700, "#harbor")] {
     tab.resize(width, height)
     wait(1s)
     expect warnings(tab) == [
@@ -39,7 +39,7 @@ test "eight hazards at once are all in the warning, and then all on the placard"
         + "Eider and Fulmar collided. Fulmar's rope snapped.",
     ]
     placard = tab.bounding_box(css("#outcome"))
-    expect encloses(tab.bounding_box(css("#harbor")), placard)
+    expect encloses(tab.bounding_box(css(holder)), placard)
     expect encloses(placard, tab.bounding_box(css("#outcome p")))
     tab.click("Take back the draw")
   }
