@@ -1,6 +1,10 @@
 import random
 import test_tabs { BrowserTab, css, open_tab, wait }
-import ./helpers { dealt_lengths, is_near, lengths, number, prompt_shown, shift }
+import extra/sortable/dragging { Point }
+import ./helpers {
+  dealt_lengths, is_near, lengths, middle, neap_dead_end, number, open_device, prompt_shown, shift,
+  tap_at, wait_for_lookout,
+}
 import ./keys
 import ./recorded { save }
 
@@ -178,4 +182,54 @@ test "whatever interrupts it, a drag moves just the card that was pressed, or no
   }
 
   expect 0 < drop_count < 24
+}
+
+// Gives how far the page has scrolled.
+fn swipe(tab: BrowserTab, from: Point, to: Point) -> F64 {
+  page = tab.bounding_box(css("main"))
+  tab.finger_down(css("main"), from.x - page.x, from.y - page.y)
+  tab.finger_move(css("main"), to.x - page.x, to.y - page.y)
+  tab.finger_up()
+  page.y - tab.bounding_box(css("main")).y
+}
+
+fn hull(tab: BrowserTab, berth: Int) -> Point { middle(tab.bounding_boxes(css(".hull"))[berth]) }
+
+fn swipe_up_to_quay(tab: BrowserTab, berth: Int) -> F64 {
+  from = hull(tab, berth)
+  swipe(tab, from, Point { ..from, y: middle(tab.bounding_box(css(".stock"))).y })
+}
+
+test "a swipe from a hull up to the quay scrolls, and leaves the cards and the waiting steps" {
+  set_time_limit(2m)
+  tab = open_device(375, 667)
+  expect swipe_up_to_quay(tab, 3) > 100.0
+  expect is_as_dealt(tab) and tab.is_visible("4 moves left this hour")
+  tab.scroll_by(css("#prompt"), 0.0, -2000.0)
+  tab.store(:local, "voyage", save(:neap, neap_dead_end))
+  wait_for_lookout()
+  tab.tap("Go back to hour 2")
+  expect swipe_up_to_quay(tab, 5) > 100.0 and lengths(tab) == "10 10 10 10 12 11"
+  tab.tap("Redo")
+  wait_for_lookout()
+  expect tab.is_visible("Hour 3 is a dead end")
+}
+
+test "on a phone, a tap on a hull picks up its end card, and a finger drags from a card" {
+  set_time_limit(2m)
+  tab = open_device(375, 667)
+  tap_at(tab, hull(tab, 2))
+  tab.tap("Put on the coil")
+  _ = swipe(tab, middle(tab.bounding_box("fish 4 on Dunlin")), hull(tab, 4))
+  expect lengths(tab) == "11 12 6 6 16 11" and tab.is_visible("2 moves left this hour")
+}
+
+test "a mouse can drag an end card by its boat" {
+  tab = open_device(375, 667, has_touch: false)
+  (from, to) = (hull(tab, 3), hull(tab, 4))
+  tab.point_at(css("main"), from.x, from.y)
+  tab.pointer_down()
+  tab.point_at(css("main"), to.x, to.y)
+  tab.pointer_up()
+  expect lengths(tab) == "11 12 7 6 16 11"
 }
