@@ -2,11 +2,11 @@ import random
 import test_tabs { BrowserTab, css, open_tab, wait }
 import extra/sortable/dragging { Point }
 import ./helpers {
-  dealt_lengths, is_near, lengths, middle, neap_dead_end, number, open_device, prompt_shown, shift,
-  tap_at, wait_for_lookout,
+  corner, dealt_lengths, is_near, lengths, middle, neap_dead_end, number, open_device, prompt_shown,
+  shift, tap_at, wait_for_lookout,
 }
 import ./keys
-import ./recorded { save }
+import ./recorded { save, save_with_waiting }
 
 with test_tabs
 
@@ -232,4 +232,34 @@ test "a mouse can drag an end card by its boat" {
   tab.point_at(css("main"), to.x, to.y)
   tab.pointer_up()
   expect lengths(tab) == "11 12 7 6 16 11"
+}
+
+test "a swipe from any part of any boat takes no step, drops none, and scrolls as open water does" {
+  set_time_limit(5m)
+  (width, height) = each((320, 568), (390, 844), (667, 375), (1280, 800))
+  waiting = save_with_waiting(:neap, "", "o6C -")
+  tab = open_device(width, height)
+  tab.store(:local, "voyage", waiting)
+  wait(100ms)
+  harbor = tab.bounding_box(css("#harbor"))
+  quay_y = middle(tab.bounding_box(css(".stock"))).y
+  water = Point { x: middle(harbor).x, y: harbor.y + harbor.height - 4.0 }
+  can_scroll = swipe(tab, water, Point { ..water, y: quay_y }) > 0.0
+  expect can_scroll == (width < height)
+  tab.scroll_by(css("#harbor"), 0.0, -2000.0)
+  for turn, part in tab.bounding_boxes(css(".hull, .cabin, .nameplate")) {
+    // Half of these swipes begin while a card is held, and some ends are lit.
+    if turn % 2 == 1 { tab.press("c") }
+    held = tab.texts(css(".held"))
+    for corner_turn, to in [Point { x: middle(part).x, y: quay_y }, hull(tab, (turn / 3 + 2) % 6)] {
+      from = corner(part, turn + 3 * corner_turn, inset: 2.0)
+      scrolled = swipe(tab, from, to)
+      expect (from, tab.stored(:local, "voyage")) == (from, some(waiting))
+      expect (from, tab.texts(css(".held"))) == (from, held)
+      if to.y == quay_y { expect (from, scrolled > 0.0) == (from, can_scroll) }
+      tab.scroll_by(css("#harbor"), 0.0, -2000.0)
+    }
+
+    tab.press("escape")
+  }
 }
