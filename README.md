@@ -2,7 +2,7 @@
 
 A patience game in which the columns are mooring ropes. Six boats hang from the quay on cards, and each card is drawn as long as its value. Every draw moves the tide by an hour. Pay out rope as the water falls, take it in as the water rises, and bring the fleet through two tides.
 
-Click a bright card and then a lit end, or drag it there. A bollard counts as its rope, and the rest of the quay to the right of the stock as the coil. **How to play** has the rules and the keys. There are three levels, numbered and daily deals, hints, an Undo that goes back to the deal, and a Redo. The browser keeps your game and your wins. Tabs share the game, and one that has missed another's play catches up in place of your next move, draw, Undo, Redo, Go back, Start over or deal. A game that has steps, taken or waiting, and isn't won is never erased without a warning: Start over and a link to another deal ask first, and New game says that dealing ends it.
+Click a bright card and then a lit end, or drag it there. A bollard counts as its rope, and the rest of the quay to the right of the stock as the coil. A tap or a click on a boat picks up its rope's end card. A mouse can drag from there too, but a finger or a pen drags only from the card itself, so **a swipe that starts on a boat scrolls, and moves no card.** **How to play** has the rules and the keys. There are three levels, numbered and daily deals, hints, an Undo that goes back to the deal, and a Redo. The browser keeps your game and your wins. Tabs share the game, and one that has missed another's play catches up in place of your next move, draw, Undo, Redo, Go back, Start over or deal. A game that has steps, taken or waiting, and isn't won is never erased without a warning: Start over and a link to another deal ask first, and New game says that dealing ends it.
 
 On a phone that's held sideways, the title, the sky and the town give way, so that the cards, the boats and the controls all show at once. The row of hours, the notices or the placard, and the other buttons scroll below the controls. On an upright phone under 750 pixels high, the sky and the town give way too, to make room for the row of hours and the notices. On any upright phone, the hour is shown beside the moves that are left.
 
@@ -108,6 +108,7 @@ A save's steps, taken and waiting, are checked as it's read, and one that isn't 
 - All that the page says and draws. In a position at each hour of each level, a test reads the cards off the screen, and works out the lengths, the warning, the counts, an outlook and the placard from them. Another has eight hazards at once, which is the most there can be, and another plays a whole game.
 - Clicks, drags, touch, keys, the Undo, Redo and Go back buttons, when the chosen hour returns to +1, saving, two tabs at once, when a win is logged, and the counts of moves and wins that are shown.
 - What Copy link copies and says, the notice for a bad link, and when a link leaves the address bar. A stand-in plays the browser that won't copy. By hand, Chromium showed the link when its clipboard was denied, and still copied it on a page that isn't secure.
+- That a swipe from any part of a boat scrolls, takes no step and drops none, at four sizes. No test uses a pen.
 - That cards which are put on a rope or its bollard join that rope, or stay where they were.
 - That no button erases a game that has steps and isn't won without a warning, even by a double click or a second Enter.
 - That a second press of Go back or Take back the draw takes no step and drops none, at seven fixed sizes and some drawn ones, with the page scrolled either way.

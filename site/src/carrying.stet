@@ -24,6 +24,9 @@ live drag = dragging.drag<Grip>(on.lift: lift(value), on.drop: drop(), on.cancel
 live pointer = Point { x: @drag.pointer.x - @corner.x, y: @drag.pointer.y - @corner.y }
 live holds_pressed_cards = @press?.game == session.game and @press?.grip == session.held
 
+// The page doesn't scroll under a finger that has hold of a card.
+pub live is_pressed = @drag.is_pressed
+
 // How far the held cards have been dragged from their place.
 pub live offset: Point? = if @drag.is_lifted and @holds_pressed_cards and @press is some(press) {
   Point { x: @pointer.x - press.at.x, y: @pointer.y - press.at.y }
@@ -31,7 +34,20 @@ pub live offset: Point? = if @drag.is_lifted and @holds_pressed_cards and @press
   none
 }
 
+// card_face.css draws a held card this far from its button.
+const held_nudge = Point { x: 3.0, y: 7.0 }
+
+// A card's button also gets the presses on its boat, and a browser gives it any touch that's near.
+fn is_on_card(grip: Grip, event: PointerEvent) -> Bool {
+  is_held = session.held is some(held) and held.covers(grip)
+  nudge = if is_held { held_nudge } else { Point { x: 0.0, y: 0.0 } }
+  0.0 <= event.x <= event.width + nudge.x and 0.0 <= event.y <= event.height + nudge.y
+}
+
 pub fn begin(grip: Grip, event: PointerEvent) {
+  // A finger or a pen that begins off the card may be scrolling.
+  if (event.touch or event.pen) and not is_on_card(grip, event) { return }
+
   // The whole card counts as a handle, so a finger needn't rest on it first.
   if @drag.begin(grip, event.handle, on_handle: true) {
     at = Point { x: event.client_x - @corner.x, y: event.client_y - @corner.y }

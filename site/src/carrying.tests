@@ -263,3 +263,15 @@ test "a swipe from any part of any boat takes no step, drops none, and scrolls a
     tab.press("escape")
   }
 }
+
+test "a finger can drag a held card by any corner, and the page stays still" {
+  set_time_limit(2m)
+  tab = open_device(375, 667)
+  for turn in 0..4 {
+    tab.press("3")
+    from = corner(tab.bounding_box(css(".held")), turn, inset: 2.0)
+    expect swipe(tab, from, middle(tab.bounding_box("shell 4 on the coil"))) == 0.0
+    expect (turn, lengths(tab)) == (turn, "11 12 6 10 12 11")
+    tab.press("u")
+  }
+}

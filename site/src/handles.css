@@ -13,10 +13,10 @@ button {
 
 .loose:enabled {
   cursor: grab;
-  touch-action: none;
+  touch-action: manipulation;
 }
 
-/* A one-fathom card is small for a finger, so its boat takes the touch too. */
+/* A one-fathom card is small for a finger, so its boat takes a tap too. */
 .rope-end::after {
   content: "";
   position: absolute;

@@ -78,6 +78,7 @@ view Handle(layout: Layout, grip: Grip, card: Card) {
     tabindex={if @is_loose { 0 } else { -1 }}
     disabled={session.game.is_over()}
     on.pointerdown={if @is_loose { carrying.begin(grip, event) }}
+    on.touchmove={if carrying.is_pressed { event.prevent_default() }}
     on.click={session.toggle(grip)}
   ></Spot>
 }
