@@ -1,7 +1,7 @@
 import test_tabs { BoundingBox, BrowserTab, css, open_tab, wait }
 import ./helpers {
   boat_names, chosen, counts, eight_hazards, encloses, hour_button, neap_dead_end, number,
-  prompt_shown,
+  open_device, prompt_shown,
 }
 import ./recorded { recording, save }
 
@@ -239,6 +239,31 @@ test "on a phone, either way up, a dead end and Go back need no scrolling, nor d
     wait(100ms)
     expect tab.is_enabled(css(".go-back"))
     check_unscrolled(tab, width, height, "#dead-end, .go-back")
+  }
+}
+
+// Nothing has to be scrolled to, and no notice lies over any of it.
+fn check_playable(tab: BrowserTab, width: Int, height: Int, offers_go_back: Bool) {
+  expect tab.is_visible(css(".go-back:enabled")) == offers_go_back
+  check_unscrolled(tab, width, height, "#prompt, .go-back")
+  expect tab.bounding_box(css("html")).height == F64(height)
+  notices = tab.bounding_boxes(css("#warning, #dead-end, #outcome"))
+  covered =
+    tab.bounding_boxes(css(needed_for_play)).filter(place => notices.any(it => it.overlaps(place)))
+  expect (width, height, covered) == (width, height, [])
+}
+
+test "wide phones and small tablets, held sideways, show the deal, its dead end and its loss" {
+  set_time_limit(3m)
+  steps: Text = each("", neap_dead_end, "{neap_dead_end} -")
+  tab = open_device(1005, 412)
+  tab.store(:local, "voyage", save(:neap, steps))
+  for (width, height) in [
+    (1005, 412), (1005, 330), (1096, 411), (853, 480), (853, 533), (800, 600), (640, 480),
+  ] {
+    tab.resize(width, height)
+    wait(200ms)
+    check_playable(tab, width, height, offers_go_back: steps != "")
   }
 }
 
