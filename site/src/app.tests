@@ -1,3 +1,4 @@
+import random
 import test_tabs { BoundingBox, BrowserTab, css, open_tab, wait }
 import ./helpers {
   boat_names, chosen, counts, eight_hazards, encloses, hour_button, neap_dead_end, number,
@@ -264,6 +265,36 @@ test "wide phones and small tablets, held sideways, show the deal, its dead end 
     tab.resize(width, height)
     wait(200ms)
     check_playable(tab, width, height, offers_go_back: steps != "")
+  }
+}
+
+// These are at the limits, and on both sides of each change in the layout or the harbor's drawing.
+const sideways_edges: List<(Int, Int)> = [
+  (568, 320), (568, 567), (639, 479), (640, 480), (859, 559), (859, 858), (860, 559), (860, 560),
+  (860, 859), (939, 480), (979, 560), (980, 719), (980, 720), (2560, 320), (2560, 1440),
+]
+
+test "any window that's wider than it's high shows all that play needs, from 568 by 320 up" {
+  set_time_limit(5m)
+  (steps, offers_go_back) = each(
+    ("F0A o6A D1A E0A", false),
+    (neap_dead_end[..], true),
+    ("{eight_hazards} -"[..], true),
+    (recording(:neap).steps[..], false),
+  )
+  has_touch = each(true, false)
+  tab = open_device(568, 320, has_touch)
+  tab.store(:local, "voyage", save(:neap, steps))
+  var rng = random.new(steps.size + Int(has_touch))
+  drawn = List.filled_by(15, _ => {
+    width = 568 + rng.below(900)
+    (width, 320 + rng.below(min(width - 320, 500)))
+  })
+
+  for (width, height) in sideways_edges + drawn {
+    tab.resize(width, height)
+    wait(200ms)
+    check_playable(tab, width, height, offers_go_back)
   }
 }
 
