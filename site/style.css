@@ -41,7 +41,7 @@ dialog {
   --toasts-inset: auto auto 12px 12px;
 }
 
-@media (width < 860px) and (height >= 480px), (width < 520px) {
+@media (width < 860px) and (orientation: portrait), (width < 520px) {
   .toasts { --toasts-inset: auto 12px 60px auto; }
 }
 

@@ -3,7 +3,6 @@ main {
   display: grid;
   grid-template: "harbor header" auto "harbor office" minmax(0, 1fr) / minmax(0, 1fr) 340px;
   height: 100dvh;
-  min-height: 560px;
   max-width: 1920px;
   margin: 0 auto;
   background: var(--night);
@@ -109,14 +108,14 @@ footer button {
   main { grid-template-rows: auto clamp(407px, 100svh - 260px, 470px) auto; }
 }
 
-/* On a phone that's held sideways, the harbor has the whole height, and only the office scrolls. */
-@media (height < 480px) and (520px <= width < 1000px) {
+/* In a small window that's wider than it's high, such as a phone held sideways, the harbor has the
+   whole height, and only the office scrolls. */
+@media (520px <= width < 860px) and (orientation: landscape), (width >= 860px) and (height < 560px) {
   main {
     grid-template:
       "harbor header" auto
       "harbor office" minmax(0, 1fr) / minmax(0, 1fr) clamp(210px, 35%, 300px);
     height: 100dvh;
-    min-height: 0;
   }
 
   header { margin: 0; padding: 4px 8px 0; border: 0; }

@@ -84,7 +84,7 @@ pub proof fn collided_boats_meet(game: Game, gap: Gap) {
 
 pub view Boat(game: Game, layout: Layout, berth: Berth) {
   live length = game.tableau.length(berth)
-  live scale = min(if layout.is_low() { 0.5 } else { 1.0 }, layout.berth_width() * 0.92 / beam)
+  live scale = min(layout.largest_boat(), layout.berth_width() * 0.92 / beam)
   live clearance = (layout.berth_width() - rafted_spacing * @scale) / 2.0
   live x = layout.berth_x(berth) + F64(lurch(game, berth)) * @clearance
   live y = layout.depth_y(boat_depth(game, berth))

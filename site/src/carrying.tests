@@ -114,7 +114,7 @@ test "a card that's lifted by Enter during a drag isn't dropped in place of the 
 
 test "a dragged card stays under the pointer when the page is scrolled" {
   tab = open_tab("/")
-  tab.resize(800, 600)
+  tab.resize(800, 800)
   wait(1s)
   carry(tab, "shell 5 on Fulmar", 350.0, 300.0)
   before = tab.bounding_box(css(".dragged"))
@@ -125,7 +125,7 @@ test "a dragged card stays under the pointer when the page is scrolled" {
 
 test "a dragged card is drawn where it would land, however the page scrolls before and during" {
   set_time_limit(2m)
-  (width, height) = each((800, 500), (1000, 400))
+  (width, height) = each((620, 620), (800, 800))
   tab = open_tab("/")
   tab.set_reduced_motion(true)
   tab.resize(width, height)

@@ -23,7 +23,7 @@ h2 {
   padding-inline: 0;
 }
 
-@media (width < 860px), (height < 480px) and (520px <= width < 1000px) {
+@media (width < 860px), (height < 560px) {
   section { gap: 4px; padding: 6px 10px; }
   h2 { gap: 6px; font-size: 16px; }
   .go-back { width: 10em; font-size: 13px; }

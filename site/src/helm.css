@@ -76,7 +76,7 @@ button {
 
 /* On an upright phone, these scroll with the page. The tide table's heading is out of view, so the
    hour is here too. */
-@media (width < 860px) and (height >= 480px), (width < 520px) {
+@media (width < 860px) and (orientation: portrait), (width < 520px) {
   section { position: static; margin: 0; padding: 0; }
   #hour { display: block; }
   #moves-left strong { text-align: end; }
@@ -88,7 +88,7 @@ button {
 }
 
 /* On a phone that's held sideways, there's no room to spare, so the prompt goes below the buttons. */
-@media (height < 480px) and (520px <= width < 1000px) {
+@media (520px <= width < 860px) and (orientation: landscape), (width >= 860px) and (height < 560px) {
   section { gap: 2px; margin: 0; padding: 0; font-size: 13px; line-height: 1.25; }
   #prompt { order: 1; min-height: 3lh; }
   .token { width: 10px; height: 10px; }

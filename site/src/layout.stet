@@ -21,8 +21,7 @@ pub fn Layout.new(width: F64, height: F64, lengths: [Int]) -> Layout {
   Layout { width, height, depth: max(usual_depth, lengths.max() else 0) }
 }
 
-// app.css only makes the harbor this low on a phone that's short or held sideways. It then has no
-// sky.
+// app.css only makes the harbor this low in a short window. It then has no sky.
 pub fn Layout.is_low(self) -> Bool { @height < 480.0 }
 
 pub fn Layout.is_compact(self) -> Bool { @width < 640.0 or @is_low() }
@@ -50,6 +49,9 @@ pub fn Layout.fathom(self) -> F64 {
   room_for_boats = @pick(63.0, 76.0, 94.0)
   (@height - @quay_y() - room_for_boats) / F64(@depth)
 }
+
+// At this scale, a boat and its nameplate just fit the room that's left below the longest rope.
+pub fn Layout.largest_boat(self) -> F64 { @pick(0.5, 0.78, 1.0) }
 
 pub fn Layout.depth_y(self, fathoms: Int) -> F64 { @quay_y() + F64(fathoms) * @fathom() }
 

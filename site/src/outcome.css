@@ -26,7 +26,7 @@ h2 { font-size: 26px; }
 div { display: flex; flex-wrap: wrap; justify-content: center; gap: 8px; margin-top: 4px; }
 
 /* On an upright phone, it hangs over the sky and the quay. */
-@media (width < 860px) and (height >= 480px), (width < 520px) {
+@media (width < 860px) and (orientation: portrait), (width < 520px) {
   section {
     position: absolute;
     grid-area: harbor;
@@ -53,7 +53,7 @@ div { display: flex; flex-wrap: wrap; justify-content: center; gap: 8px; margin-
   }
 }
 
-@media (height < 480px) and (520px <= width < 1000px) {
+@media (520px <= width < 860px) and (orientation: landscape), (width >= 860px) and (height < 560px) {
   section { gap: 2px; padding: 10px; }
   h2 { font-size: 18px; }
   p, section :global(button) { font-size: 13px; line-height: 1.25; }

@@ -51,7 +51,7 @@ button.hour { background: #21404f; cursor: pointer; }
 .count.clear { background: var(--night); color: var(--calm); }
 
 /* On a phone only the figures come first, so that they're nearer the cards. */
-@media (width < 860px), (height < 480px) and (520px <= width < 1000px) {
+@media (width < 860px), (height < 560px) {
   header, p { order: 1; margin: 0; }
   svg { max-height: 130px; }
   .hour { min-height: 46px; padding: 2px 0; font-size: 14px; line-height: 1; }

@@ -48,7 +48,7 @@ li span {
 }
 
 /* On a phone the hazards come before the water's depth, since the end may be out of view. */
-@media (width < 860px), (height < 480px) and (520px <= width < 1000px) {
+@media (width < 860px), (height < 560px) {
   section { gap: 1px; padding: 4px 7px; font-size: 13px; line-height: 1.25; }
   h2 { gap: 4px; font-size: 15px; }
   p { order: 1; }
