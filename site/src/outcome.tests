@@ -1,5 +1,5 @@
-import test_tabs { BrowserTab, css, open_tab, wait }
-import ./helpers { dealt_lengths, encloses, lengths, shift, warnings }
+import test_tabs { BoundingBox, BrowserTab, css, open_tab, wait }
+import ./helpers { dealt_lengths, encloses, lengths, open_device, shift, warnings }
 import ./recorded { recording, save }
 
 with test_tabs
@@ -114,4 +114,50 @@ test "a lost game's three buttons fit its placard" {
     inside = tab.bounding_boxes(css("#outcome button")).count(button => encloses(placard, button))
     expect (width, inside) == (width, 3) and not tab.overflows_horizontally(css("#outcome button"))
   }
+}
+
+fn scroll_to_foot(tab: BrowserTab) {
+  tab.scroll_by(css("#prompt"), 0.0, 2000.0)
+  wait(100ms)
+}
+
+// The controls stay put in the side panel, so what's scrolled behind them is out of view too.
+fn placard_in_view(tab: BrowserTab, width: Int, height: Int) -> List<Text> {
+  wait(200ms)
+  window = BoundingBox { x: 0.0, y: 0.0, width: F64(width), height: F64(height) }
+  covers = tab.bounding_boxes(css("main > header, [aria-label=Controls]"))
+  parts = css("#outcome h2, #outcome button")
+  words = tab.texts(parts)
+  var seen = List<Text>()
+  for at, place in tab.bounding_boxes(parts) {
+    if encloses(window, place) and not covers.any(it => it.overlaps(place)) { seen.push(words[at]) }
+  }
+
+  placard = tab.bounding_box(css("#outcome"))
+  expect not tab.bounding_boxes(css(".nameplate")).any(plate => plate.overlaps(placard))
+  seen
+}
+
+const first_loss: List<Text> = [
+  "Trouble in hour 1", "Go back to hour 0", "Take back the draw", "Start over",
+]
+
+const victory: List<Text> = ["The fleet is safe", "Play another"]
+
+test "on a phone that's scrolled down to New game, a loss, a redone loss and a win come into view" {
+  set_time_limit(3m)
+  (width, height) = each((375, 553), (375, 667), (667, 375))
+  tab = open_device(width, height)
+  for button in ["Draw anyway", "Redo"] {
+    scroll_to_foot(tab)
+    tab.tap(button)
+    expect placard_in_view(tab, width, height) == first_loss
+    tab.tap("Take back the draw")
+  }
+
+  won = recording(:neap).steps
+  tab.store(:local, "voyage", save(:neap, won[..won.size - 1]))
+  scroll_to_foot(tab)
+  tab.tap("Draw")
+  expect placard_in_view(tab, width, height) == victory
 }
