@@ -1,6 +1,7 @@
+import random
 import test_tabs { BoundingBox, BrowserTab, css, open_tab, wait }
-import ./helpers { dealt_lengths, encloses, lengths, open_device, shift, warnings }
-import ./recorded { recording, save }
+import ./helpers { dealt_lengths, eight_hazards, encloses, lengths, open_device, shift, warnings }
+import ./recorded { recording, save, save_with_waiting }
 
 with test_tabs
 
@@ -160,4 +161,36 @@ test "on a phone that's scrolled down to New game, a loss, a redone loss and a w
   scroll_to_foot(tab)
   tab.tap("Draw")
   expect placard_in_view(tab, width, height) == victory
+}
+
+test "whatever step ends a game, and however the page was scrolled, its placard comes into view" {
+  set_time_limit(5m)
+  won = recording(:neap).steps
+  fourth_loss: List<Text> = [
+    "Trouble in hour 4", "Go back to hour 3", "Take back the draw", "Start over",
+  ]
+  (steps, expected) =
+    each(("", first_loss), (eight_hazards[..], fourth_loss), (won[..won.size - 1], victory))
+  has_touch = each(true, false)
+  tab = open_device(375, 667, has_touch)
+  var rng = random.new(steps.size + Int(has_touch))
+  sizes = [(320, 480), (390, 844), (768, 800), (568, 320), (667, 375), (860, 560)]
+    + List.filled_by(4, _ => (568 + rng.below(600), 320 + rng.below(600)))
+  for turn, (width, height) in sizes {
+    tab.resize(width, height)
+    scroller = if width > height or width >= 860 { "#prompt" } else { "#harbor" }
+    for pass, scrolled in [2000.0, F64(rng.below(200))] {
+      tab.store(:local, "voyage", save_with_waiting(:neap, steps, "-"))
+      for down in [-2000.0, scrolled] { tab.scroll_by(css(scroller), 0.0, down) }
+      match (turn + pass) % 5 {
+        0 => tab.click(css(".draw"))
+        1 => tab.click("Redo")
+        2 => tab.click(css(".stock"))
+        3 => tab.press("d")
+        else => tab.press("r")
+      }
+
+      expect (width, height, placard_in_view(tab, width, height)) == (width, height, expected)
+    }
+  }
 }
