@@ -4,7 +4,9 @@ A patience game in which the columns are mooring ropes. Six boats hang from the 
 
 Click a bright card and then a lit end, or drag it there. A bollard counts as its rope, and the rest of the quay to the right of the stock as the coil. A tap or a click on a boat picks up its rope's end card. A mouse can drag from there too, but a finger or a pen drags only from the card itself, so **a swipe that starts on a boat scrolls, and moves no card.** **How to play** has the rules and the keys. There are three levels, numbered and daily deals, hints, an Undo that goes back to the deal, and a Redo. The browser keeps your game and your wins. Tabs share the game, and one that has missed another's play catches up in place of your next move, draw, Undo, Redo, Go back, Start over or deal. A game that has steps, taken or waiting, and isn't won is never erased without a warning: Start over and a link to another deal ask first, and New game says that dealing ends it.
 
-**Every window that's wider than it's high, from 568 by 320 up, shows all that play needs at once:** the stock, the coil, the whole ropes, the boats with their lengths, the moves left, Draw, Undo, Redo and Hint, and Go back when it's offered. In a small one, the title, the sky and the town give way. The controls are beside the harbor and stay put, while the placard, the row of hours, the notices and the other buttons scroll below them. On an upright phone under 750 pixels high, the sky and the town give way too, to make room for the row of hours and the notices. On any upright phone, the hour is shown beside the moves that are left.
+**Every window that's wider than it's high, from 568 by 320 up, shows all that play needs at once:** the stock, the coil, the whole ropes, the boats with their lengths, the moves left, Draw, Undo, Redo and Hint, and Go back when it's offered. In a small one, the title, the sky and the town give way. The controls are beside the harbor and stay put, while the placard, the row of hours, the notices and the other buttons scroll below them. On an upright phone under 750 pixels high, the sky and the town give way too, to make room for the row of hours and the notices. On any upright phone, the hour is shown beside the moves that are left, and the placard hangs over the sky and the quay.
+
+**Whenever a step ends the game, the placard's heading and buttons come into view,** however the page was scrolled. The placard covers no nameplate.
 
     stet run --watch    # serves the page, and prints its address
     stet prove          # proves the claims
@@ -114,6 +116,7 @@ A save's steps, taken and waiting, are checked as it's read, and one that isn't 
 - That no button erases a game that has steps and isn't won without a warning, even by a double click or a second Enter.
 - That a second press of Go back or Take back the draw takes no step and drops none, at seven fixed sizes and some drawn ones, with the page scrolled either way.
 - That a sideways window needs no scrolling, through a whole game at two sizes, and in four positions at 15 fixed sizes and 15 drawn ones. That looking ahead needs none at 375 by 667, that the hour is in view at four upright sizes, and that a dead end and Go back need none at six sizes of phone.
+- That a loss or a win brings the placard's heading and buttons into view, by button, stock or key, at nine fixed sizes and some drawn ones.
 - That a draw doesn't wait for the search for a dead end, that Hint agrees with it, and that an answer is never shown for another game. The tests' workers are simulated. In Chromium, by hand, 30 lost games each got their notice within 0.4 seconds and their way back within one.
 - That just the pairs of boats which the placard names are drawn touching, and that no nameplate is covered by another or by the placard, at four sizes of window.
 - That a deal's number gives the cards that it always has, for 42 numbers on each level, and that a win saved on each level still replays.

@@ -23,7 +23,7 @@ h2 { font-size: 26px; }
 /* A long list of mishaps mustn't push the buttons out of view. */
 .lost p { order: 1; margin-top: 4px; }
 
-div { display: flex; flex-wrap: wrap; justify-content: center; gap: 8px; margin-top: 4px; }
+div { display: flex; flex-wrap: wrap; justify-content: center; gap: 8px; margin-top: 4px; scroll-margin: 2px; }
 
 /* On an upright phone, it hangs over the sky and the quay. */
 @media (width < 860px) and (orientation: portrait), (width < 520px) {
@@ -59,4 +59,8 @@ div { display: flex; flex-wrap: wrap; justify-content: center; gap: 8px; margin-
   p, section :global(button) { font-size: 13px; line-height: 1.25; }
   div { gap: 4px; }
   section :global(button) { padding-inline: 6px; }
+
+  /* A touch screen's buttons are too tall for three rows. */
+  .lost :global(.go-back) { width: 100%; }
+  .lost button { flex: 1 1 min-content; line-height: 1.05; white-space: normal; text-wrap: balance; }
 }

@@ -4,6 +4,14 @@ import ./session
 import ./words
 
 pub view Outcome(on.new_game) {
+  // It's at the top of the office or of the page, and either may have been scrolled. Its buttons
+  // can still be out of view from there, if the window is very low or has been zoomed.
+  task come_into_view {
+    Window.scroll("office", 0, 0)
+    Window.scroll("html", 0, 0)
+    Window.scroll_into_view("what-next")
+  }
+
   <section id="outcome" class="light" class.lost={session.game.is_lost()} role="alert">
     if session.game.is_won() { <Victory on.new_game={on.new_game()}/> } else { <Wreck/> }
   </section>
@@ -12,13 +20,13 @@ pub view Outcome(on.new_game) {
 view Victory(on.new_game) {
   <h2>"The fleet is safe"</h2>
   <p>"You brought six boats through two tides in {session.current.move_count()} moves."</p>
-  <div><button class="primary" on.click={on.new_game()}>"Play another"</button></div>
+  <div id="what-next"><button class="primary" on.click={on.new_game()}>"Play another"</button></div>
 }
 
 view Wreck() {
   <h2>"Trouble in hour {session.game.hour()}"</h2>
   <p>{session.game.mishaps.map(words.mishap).join(" ")}</p>
-  <div>
+  <div id="what-next">
     <GoBack/>
     <button on.click={session.undo()}>"Take back the draw"</button>
     <button on.click={session.ask_to_start_over()}>"Start over"</button>

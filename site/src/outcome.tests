@@ -174,7 +174,7 @@ test "whatever step ends a game, and however the page was scrolled, its placard 
   has_touch = each(true, false)
   tab = open_device(375, 667, has_touch)
   var rng = random.new(steps.size + Int(has_touch))
-  sizes = [(320, 480), (390, 844), (768, 800), (568, 320), (667, 375), (860, 560)]
+  sizes = [(320, 480), (390, 844), (768, 800), (568, 320), (667, 264), (860, 560)]
     + List.filled_by(4, _ => (568 + rng.below(600), 320 + rng.below(600)))
   for turn, (width, height) in sizes {
     tab.resize(width, height)
