@@ -1,5 +1,6 @@
 #!/usr/bin/env python3
 """Reads the cards off pictures of the page, in forced dark mode and in high contrast."""
+import functools
 import statistics
 import sys
 
@@ -60,6 +61,7 @@ def check_first_deal(tab, setting):
     deal(tab, "neap", 1280, 800)
     at = tab.picture()
 
+    @functools.cache
     def paper(box):
         return statistics.median(at(x, y) for x, y in inside(box, 2))
 
@@ -91,8 +93,32 @@ def check_first_deal(tab, setting):
     expect(lit == ["the coil", "Eider"], setting, f"the fish 4 lights {lit}")
 
 
+def check_as_usual(tab, tides, width, height, keys):
+    """No setting may change how any card, lit end or label on one is drawn."""
+    usual = None
+    for setting in SETTINGS:
+        choose(tab, setting)
+        deal(tab, tides, width, height)
+        for key in keys:
+            tab.press(key)
+
+        at = tab.picture()
+        usual = usual or at
+        assert bool(tab.boxes(".glow")) == bool(keys), "the keys should pick up a card"
+        for part, margin in [(".face", 0), (".glow", -3), (".glow b", 0)]:
+            points = [point for box in tab.boxes(part) for point in inside(box, margin)]
+            changed = sum(abs(at(x, y) - usual(x, y)) > 8 for x, y in points)
+            expect(changed == 0, setting, f"{part} isn't as usual at {width} by {height}")
+
+
 with open_tab() as tab:
     for setting in SETTINGS:
         check_first_deal(tab, setting)
+
+    # These have a held card, a held run, a hint's faint ends, and nothing held.
+    check_as_usual(tab, "neap", 375, 667, "c")
+    check_as_usual(tab, "neap", 1000, 600, "66")
+    check_as_usual(tab, "spring", 667, 375, "h")
+    check_as_usual(tab, "middling", 390, 844, "")
 
 sys.exit("\n".join(dict.fromkeys(failures)) or 0)

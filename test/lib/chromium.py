@@ -75,9 +75,10 @@ class Tab:
     def boxes(self, selector):
         """Gives each match's left, top, right and bottom, in whole pixels."""
         self.settle()
-        return self.run(f"""[...document.querySelectorAll({json.dumps(selector)})]
+        found = self.run(f"""[...document.querySelectorAll({json.dumps(selector)})]
             .map(it => it.getBoundingClientRect())
             .map(box => [box.left, box.top, box.right, box.bottom].map(Math.round))""")
+        return [tuple(box) for box in found]
 
     def picture(self):
         """Gives a function from a pixel's x and y to its brightness, from 0 to 255."""
