@@ -8,9 +8,12 @@ Click a bright card and then a lit end, or drag it there. A bollard counts as it
 
 **Whenever a step ends the game, the placard's heading and buttons come into view,** however the page was scrolled. The placard covers no nameplate.
 
+In a browser's forced dark mode, and in high contrast, the cards and the lit ends keep their usual colors.
+
     stet run --watch    # serves the page, and prints its address
     stet prove          # proves the claims
     stet test           # runs the tests, which need Node 22.15 and Chromium
+    stet test --scripts # also runs the script in test/, which needs Python 3.9
     stet release        # writes the site to site/dist
 
 It's written in Stet, whose pages are experimental. This one has been tried only in Chromium.
@@ -117,6 +120,7 @@ A save's steps, taken and waiting, are checked as it's read, and one that isn't 
 - That a second press of Go back or Take back the draw takes no step and drops none, at seven fixed sizes and some drawn ones, with the page scrolled either way.
 - That a sideways window needs no scrolling, through a whole game at two sizes, and in four positions at 15 fixed sizes and 15 drawn ones. That looking ahead needs none at 375 by 667, that the hour is in view at four upright sizes, and that a dead end and Go back need none at six sizes of phone.
 - That a loss or a win brings the placard's heading and buttons into view, by button, stock or key, at nine fixed sizes and some drawn ones.
+- That the cards and the lit ends look as usual in forced dark mode and in high contrast, each on a light and a dark device. A script reads them off pictures, from Chromium's emulation of those settings.
 - That a draw doesn't wait for the search for a dead end, that Hint agrees with it, and that an answer is never shown for another game. The tests' workers are simulated. In Chromium, by hand, 30 lost games each got their notice within 0.4 seconds and their way back within one.
 - That just the pairs of boats which the placard names are drawn touching, and that no nameplate is covered by another or by the placard, at four sizes of window.
 - That a deal's number gives the cards that it always has, for 42 numbers on each level, and that a win saved on each level still replays.

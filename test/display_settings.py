@@ -52,6 +52,15 @@ def inside(box, margin=0):
     return [(x, y) for y in rows for x in range(left + margin, right - margin)]
 
 
+def rounded(box, margin):
+    """Leaves out the corners, where the wall shows behind a card."""
+    left, top, right, bottom = box
+    return [
+        (x, y) for x, y in inside(box, margin)
+        if left + 6 <= x < right - 6 or top + 6 <= y < bottom - 6
+    ]
+
+
 def labeled(tab, ending):
     return tab.boxes(f"[aria-label$='{ending}'][id^=card-]")
 
@@ -106,8 +115,10 @@ def check_as_usual(tab, tides, width, height, keys):
         usual = usual or at
         assert bool(tab.boxes(".glow")) == bool(keys), "the keys should pick up a card"
         for part, margin in [(".face", 0), (".glow", -3), (".glow b", 0)]:
-            points = [point for box in tab.boxes(part) for point in inside(box, margin)]
-            changed = sum(abs(at(x, y) - usual(x, y)) > 8 for x, y in points)
+            points = [point for box in tab.boxes(part) for point in rounded(box, margin)]
+
+            # The edges of letters and shapes are smoothed a little differently.
+            changed = sum(abs(at(x, y) - usual(x, y)) > 32 for x, y in points)
             expect(changed == 0, setting, f"{part} isn't as usual at {width} by {height}")
 
 

@@ -11,14 +11,49 @@
   height: var(--height);
   overflow: hidden;
   border-radius: 6px;
-  background: var(--stock);
-  box-shadow: inset 0 0 0 1px #0004, 0 2px 4px #0005;
+  isolation: isolate;
+  box-shadow: 0 2px 4px #0005;
   color: var(--ink);
   font-family: var(--font-heading);
   font-variant-numeric: lining-nums;
   animation: turn-over var(--glide);
   transition: var(--glide);
-  transition-property: left, top, width, height, background-color, translate;
+  transition-property: left, top, width, height, translate;
+}
+
+/* Forced dark mode darkens pale backgrounds and lightens dark text and icons, and on a light device
+   no color-scheme stops it. It leaves pale shapes, SVG gradients and dark backgrounds alone. So the
+   paper is a shape, the pips are drawn in a gradient, and the number is cut out of a background. */
+.paper {
+  position: absolute;
+  inset: 0;
+  z-index: -1;
+  width: 100%;
+  height: 100%;
+  fill: var(--stock);
+  transition: fill var(--glide);
+}
+
+stop { stop-color: var(--ink); }
+.suit-anchor .pip { stroke: url(#ink-anchor); }
+.suit-shell .pip { stroke: url(#ink-shell); }
+.suit-star .pip { stroke: url(#ink-star); }
+.suit-fish .pip { stroke: url(#ink-fish); }
+
+b {
+  background: var(--ink);
+  -webkit-background-clip: text;
+  background-clip: text;
+  -webkit-text-fill-color: transparent;
+}
+
+/* The card's edge lies over its paper. */
+.face::after {
+  content: "";
+  position: absolute;
+  inset: 0;
+  border-radius: inherit;
+  box-shadow: inset 0 0 0 1px #0004;
 }
 
 .loose {
@@ -98,6 +133,6 @@
   display: flex;
 }
 
-.sliver > * {
+.sliver > :not(.paper) {
   visibility: hidden;
 }

@@ -11,6 +11,17 @@ table suit_icon(suit: Suit) -> icons.Drawing {
   :fish   => icons.fish_symbol
 }
 
+// Each suit's color, as a gradient for its pips to be drawn in. card_face.css says why.
+pub view Inks() {
+  <svg width="0" height="0">
+    for suit in Suit.all {
+      <linearGradient id="ink-{suit.name}" class="suit-{suit.name}" gradientUnits="userSpaceOnUse">
+        <stop/>
+      </linearGradient>
+    }
+  </svg>
+}
+
 pub view CardFace(
   card: Card,
   area: Area,
@@ -33,6 +44,7 @@ pub view CardFace(
     style.width="{area.width}px"
     style.--height="{area.height}px"
   >
+    <svg class="paper"><rect width="100%" height="100%"/></svg>
     <b>"{card.value()}"</b>
     <span class="strand"></span>
     <span class="pips">

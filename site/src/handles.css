@@ -55,12 +55,16 @@ button {
   left: 50%;
   padding: 2px 6px;
   border-radius: 0 0 6px 6px;
-  background: var(--brass);
-  color: var(--night);
   font-size: clamp(10px, 1.6vw, 13px);
   line-height: 1.3;
   white-space: nowrap;
   translate: -50%;
+
+  /* Its print is cut out of a background, for the same reason as a card's number. */
+  background: linear-gradient(var(--night), var(--night)), var(--brass);
+  -webkit-background-clip: text, border-box;
+  background-clip: text, border-box;
+  -webkit-text-fill-color: transparent;
 }
 
 .faint:not(:hover, :focus-visible, :has(+ .mooring:hover)) .glow {

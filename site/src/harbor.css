@@ -5,6 +5,9 @@
   isolation: isolate;
   user-select: none;
   -webkit-user-select: none;
+
+  /* Its colors say which cards can be lifted, and where to, so high contrast mustn't replace them. */
+  forced-color-adjust: none;
 }
 
 .layer {

@@ -2,7 +2,7 @@
 import page
 import ./boats { Boat }
 import ./bunting { Bunting }
-import ./card_face { CardFace }
+import ./card_face { CardFace, Inks }
 import ./carrying
 import ./fleet { fleet_size }
 import ./forecast { Forecast }
@@ -55,6 +55,7 @@ view Scenery(game: Game, layout: Layout) {
 
 view Faces(layout: Layout) {
   <div class="layer" aria-hidden="true">
+    <Inks/>
     for placed in layout.place(session.game.tableau) key placed.card.id {
       is_held = session.held is some(grip) and grip.covers(placed.grip)
       <CardFace
