@@ -54,11 +54,13 @@ Without the coil, rope could never be taken in on a rising tide, and the limit o
 ## Limits
 
 - A browser that's killed may lose its last minute of play, with any win in it.
+- A save that can't be read gives neap deal 1, without a word.
 - A save's seed is trusted, so a save that's edited by hand may not be winnable, or be the deal that its number names. If hints win from none of its hours, Go back isn't offered.
 - Dead ends and the way back are sought in a worker. If none can be loaded, the page searches by itself, and pauses while it does.
 - A tab that's still running the release before Redo drops any waiting steps when it saves.
 - A tab that was asleep while another tab dealt or won still has its link in the address bar. Reloading it opens that link again, which asks first if a game would be lost.
 - A sideways window that's smaller than 568 by 320 may have to be scrolled.
+- All ropes are drawn to one scale, so a very long one shrinks the print on every rope's cards. On a phone it may be too small to read, until that rope is shortened.
 - On a phone, only the top seven cards of a long coil can be read.
 
 ## What's proved
