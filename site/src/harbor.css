@@ -8,6 +8,10 @@
 
   /* Its colors say which cards can be lifted, and where to, so high contrast mustn't replace them. */
   forced-color-adjust: none;
+
+  /* The cards' numbers are backgrounds, which a printout would otherwise leave out. */
+  -webkit-print-color-adjust: exact;
+  print-color-adjust: exact;
 }
 
 .layer {
