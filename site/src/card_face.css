@@ -5,12 +5,13 @@
 
 .face {
   --stock: color-mix(in srgb, var(--ink) 9%, #cbc9be);
+  --corners: 6px;
   position: absolute;
   display: grid;
   justify-items: center;
   height: var(--height);
   overflow: hidden;
-  border-radius: 6px;
+  border-radius: var(--corners);
   isolation: isolate;
   box-shadow: 0 2px 4px #0005;
   color: var(--ink);
@@ -47,12 +48,13 @@ b {
   -webkit-text-fill-color: transparent;
 }
 
-/* The card's edge lies over its paper. */
+/* The card's edge lies over its paper. Inheriting the radius would restyle all of a card's parts in
+   every frame of its glide. */
 .face::after {
   content: "";
   position: absolute;
   inset: 0;
-  border-radius: inherit;
+  border-radius: var(--corners);
   box-shadow: inset 0 0 0 1px #0004;
 }
 
@@ -110,17 +112,17 @@ b {
 }
 
 .on-coil {
+  --corners: 0 6px 6px 0;
   align-content: start;
   padding-top: 4px;
-  border-radius: 0 6px 6px 0;
   font-size: 17px;
   line-height: 1.2;
 }
 
 .on-coil.loose {
+  --corners: 6px;
   align-content: center;
   padding: 0;
-  border-radius: 6px;
   font-size: min(var(--height) * 0.4, 34px);
 }
 
