@@ -1,8 +1,8 @@
 import random
 import test_tabs { BoundingBox, BrowserTab, css, open_tab, wait }
 import ./helpers {
-  boat_names, chosen, counts, eight_hazards, encloses, hour_button, neap_dead_end, number,
-  open_device, prompt_shown,
+  boat_names, chosen, counts, eight_hazards, encloses, hour_button, neap_dead_end, nearly_won,
+  number, open_device, prompt_shown, store_save,
 }
 import ./recorded { recording, save }
 
@@ -129,7 +129,7 @@ test "on any phone held sideways, all that play needs is in view, and no placard
   steps: Text = each("", eight_hazards, "{eight_hazards} -", recording(:neap).steps)
   tab = open_tab("/")
   tab.set_reduced_motion(true)
-  tab.store(:local, "voyage", save(:neap, steps))
+  store_save(tab, save(:neap, steps))
   for (width, height) in [(568, 320), (667, 375), (740, 300), (800, 380), (860, 412), (956, 440)] {
     tab.resize(width, height)
     wait(100ms)
@@ -215,11 +215,10 @@ test "at 375 by 667, the hour is in view with all that play needs, and with Go b
 
 test "on any upright phone, the hour shares one line with the moves, to the end of a game" {
   set_time_limit(2m)
-  won = recording(:neap).steps
-  (steps, hour) = each((won[..won.size - 1], 23), (won[..], 24), ("-", 1))
+  (steps, hour) = each((nearly_won(:neap), 23), (recording(:neap).steps, 24), ("-", 1))
   tab = open_tab("/")
   tab.set_reduced_motion(true)
-  tab.store(:local, "voyage", save(:neap, steps))
+  store_save(tab, save(:neap, steps))
   for (width, height) in [(320, 568), (375, 667), (390, 750), (768, 1024)] {
     tab.resize(width, height)
     wait(100ms)
@@ -234,7 +233,7 @@ test "on a phone, either way up, a dead end and Go back need no scrolling, nor d
   steps: Text = each(neap_dead_end, "{neap_dead_end} -", "{eight_hazards} -")
   tab = open_tab("/")
   tab.set_reduced_motion(true)
-  tab.store(:local, "voyage", save(:neap, steps))
+  store_save(tab, save(:neap, steps))
   for (width, height) in [(375, 667), (390, 750), (568, 320), (667, 375), (740, 300), (956, 440)] {
     tab.resize(width, height)
     wait(100ms)
@@ -258,7 +257,7 @@ test "wide phones and small tablets, held sideways, show the deal, its dead end 
   set_time_limit(3m)
   steps: Text = each("", neap_dead_end, "{neap_dead_end} -")
   tab = open_device(1005, 412)
-  tab.store(:local, "voyage", save(:neap, steps))
+  store_save(tab, save(:neap, steps))
   for (width, height) in [
     (1005, 412), (1005, 330), (1096, 411), (853, 480), (853, 533), (800, 600), (640, 480),
   ] {
@@ -284,7 +283,7 @@ test "any window that's wider than it's high shows all that play needs, from 568
   )
   has_touch = each(true, false)
   tab = open_device(568, 320, has_touch)
-  tab.store(:local, "voyage", save(:neap, steps))
+  store_save(tab, save(:neap, steps))
   var rng = random.new(steps.size + Int(has_touch))
   drawn = List.filled_by(15, _ => {
     width = 568 + rng.below(900)

@@ -1,7 +1,7 @@
 import json
 import random
 import test_tabs { BrowserTab, css, open_tab, wait }
-import ./helpers { boat_names, encloses, is_near, lengths, shift }
+import ./helpers { boat_names, encloses, is_near, lengths, shift, store_save }
 import ./recorded { save }
 import ./voyage { Voyage }
 
@@ -39,7 +39,7 @@ test "a boat that hits both of its neighbors touches both" {
 
 test "a chain of four and a pair each lie together, with open water between them" {
   tab = open_tab("/")
-  tab.store(:local, "voyage", save(:neap, "{long_ropes} o18C A5C F3A o17F -"))
+  store_save(tab, save(:neap, "{long_ropes} o18C A5C F3A o17F -"))
   wait(2s)
   expect lengths(tab) == "16 14 18 14 14 18" and tab.texts(css("#tide-table li"))[0] == "now 9"
   expect touching(tab) == [0, 1, 2, 4]
@@ -76,7 +76,7 @@ test "just the pairs that the placard names touch, and every nameplate can be re
 
   // A rope of 42 fathoms shrinks the scale, which brings the other boats up near the placard.
   for saved in wrecks() + [save(:neap, "F0A o6A D1A E0A -")] {
-    tab.store(:local, "voyage", saved)
+    store_save(tab, saved)
     said = tab.texts(css("#outcome p")).join("")
     expect touching(tab) == [0, 1, 2, 3, 4].filter(
       left => said.contains("{boat_names[left]} and {boat_names[left + 1]} collided.")

@@ -3,7 +3,7 @@ import test_tabs { BrowserTab, css, open_tab, wait }
 import extra/sortable/dragging { Point }
 import ./helpers {
   corner, dealt_lengths, is_near, lengths, middle, neap_dead_end, number, open_device, prompt_shown,
-  shift, tap_at, wait_for_lookout,
+  shift, store_save, stored_save, tap_at, wait_for_lookout,
 }
 import ./keys
 import ./recorded { save, save_with_waiting }
@@ -150,7 +150,7 @@ fn interrupt(tab: BrowserTab, edit rng: random.Rng) {
   match rng.below(6) {
     0 | 1 => tab.press(keys.commands[rng.below(keys.commands.size)].keys)
     2 => for key in ["shift+tab", "enter"] { tab.press(key) }
-    3 => tab.store(:local, "voyage", save(:neap, "o6F"))
+    3 => store_save(tab, save(:neap, "o6F"))
     else => return
   }
 }
@@ -162,7 +162,7 @@ test "whatever interrupts it, a drag moves just the card that was pressed, or no
   var rng = random.new(1)
   var drop_count = 0
   for _ in 0..24 {
-    tab.store(:local, "voyage", save(:neap, "F1A"))
+    store_save(tab, save(:neap, "F1A"))
     tab.press("escape")
     tab.hover("shell 6 on Fulmar")
     tab.pointer_down()
@@ -206,7 +206,7 @@ test "a swipe from a hull up to the quay scrolls, and leaves the cards and the w
   expect swipe_up_to_quay(tab, 3) > 100.0
   expect is_as_dealt(tab) and tab.is_visible("4 moves left this hour")
   tab.scroll_by(css("#prompt"), 0.0, -2000.0)
-  tab.store(:local, "voyage", save(:neap, neap_dead_end))
+  store_save(tab, save(:neap, neap_dead_end))
   wait_for_lookout()
   tab.tap("Go back to hour 2")
   expect swipe_up_to_quay(tab, 5) > 100.0 and lengths(tab) == "10 10 10 10 12 11"
@@ -239,7 +239,7 @@ test "a swipe from any part of any boat takes no step, drops none, and scrolls a
   (width, height) = each((320, 568), (390, 844), (667, 375), (1280, 800))
   waiting = save_with_waiting(:neap, "", "o6C -")
   tab = open_device(width, height)
-  tab.store(:local, "voyage", waiting)
+  store_save(tab, waiting)
   wait(100ms)
   harbor = tab.bounding_box(css("#harbor"))
   quay_y = middle(tab.bounding_box(css(".stock"))).y
@@ -254,7 +254,7 @@ test "a swipe from any part of any boat takes no step, drops none, and scrolls a
     for corner_turn, to in [Point { x: middle(part).x, y: quay_y }, hull(tab, (turn / 3 + 2) % 6)] {
       from = corner(part, turn + 3 * corner_turn, inset: 2.0)
       scrolled = swipe(tab, from, to)
-      expect (from, tab.stored(:local, "voyage")) == (from, some(waiting))
+      expect (from, stored_save(tab)) == (from, some(waiting))
       expect (from, tab.texts(css(".held"))) == (from, held)
       if to.y == quay_y { expect (from, scrolled > 0.0) == (from, can_scroll) }
       tab.scroll_by(css("#harbor"), 0.0, -2000.0)

@@ -3,7 +3,7 @@ import test_tabs { BoundingBox, BrowserTab, css, wait }
 import extra/sortable/dragging { Point }
 import ./helpers {
   corner, eight_hazards, lengths, middle, neap_dead_end, open_device, saved_game, spring_dead_end,
-  tap_at, wait_for_lookout,
+  store_save, tap_at, wait_for_lookout,
 }
 import ./recorded { save }
 
@@ -24,7 +24,7 @@ test "a late second tap on Go back leaves all six steps waiting" {
   set_time_limit(3m)
   (width, height) = each((390, 844), (360, 780), (412, 915))
   tab = open_device(width, height)
-  tab.store(:local, "voyage", save(:spring, spring_loss))
+  store_save(tab, save(:spring, spring_loss))
   for turn, pause in [1s, 5s, 5s, 1s] {
     tap_twice(tab, "Go back to hour 0", turn, pause)
     expect tab.texts(css("#hour")) == ["Hour 0 of 24"] and lengths(tab) == "11 10 6 9 11 10"
@@ -37,7 +37,7 @@ test "a late second tap on Go back leaves all six steps waiting" {
 test "after Go back the stock draws at once, and a second tap on Take back the draw doesn't" {
   set_time_limit(2m)
   tab = open_device(390, 844)
-  tab.store(:local, "voyage", save(:spring, spring_loss))
+  store_save(tab, save(:spring, spring_loss))
   wait_for_lookout()
   tab.tap("Go back to hour 0")
   for turn in 0..4 {
@@ -107,7 +107,7 @@ test "wherever Go back or Take back the draw was, a second press takes no step a
   for (width, height) in sizes {
     tab.resize(width, height)
     for scrolled in [-2000.0, 2000.0] {
-      tab.store(:local, "voyage", save(:neap, steps))
+      store_save(tab, save(:neap, steps))
       wait(100ms)
       tab.scroll_by(css("#prompt"), 0.0, scrolled)
       check_second_presses(tab, button, "{width} by {height}, scrolled by {scrolled}")

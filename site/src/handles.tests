@@ -1,6 +1,6 @@
 import json
 import test_tabs { css, open_tab }
-import ./helpers { boat_names, dealt_lengths, lengths, prompt_shown, shift, warnings }
+import ./helpers { boat_names, dealt_lengths, lengths, prompt_shown, shift, store_save, warnings }
 import ./recorded { save }
 import ./voyage { Voyage }
 
@@ -84,7 +84,7 @@ test "each card lights just the ends that the rules allow it" {
   saved = save(:neap, "o6C - o6D - - A4D D1C F0E")
   position = json.decode<Voyage>(saved).game().tableau
   tab = open_tab("/")
-  tab.store(:local, "voyage", saved)
+  store_save(tab, saved)
   for pile in piles {
     for start, card in position.cards(pile) {
       grip = Grip { pile, start }

@@ -1,5 +1,5 @@
 import test_tabs { css, open_tab }
-import ./helpers { dealt_lengths, lengths, prompt_shown, shift }
+import ./helpers { dealt_lengths, lengths, prompt_shown, shift, store_save, stored_save }
 import ./recorded { recording, save, save_with_waiting }
 
 with test_tabs
@@ -37,7 +37,7 @@ test "the pilot owns up to being stuck" {
 test "hints clear a warning even if things have to get worse first" {
   tab = open_tab("/")
   for saved in [save(:neap, "C1F B3C -"), save(:middling, "F1C B2F E2D - -")] {
-    tab.store(:local, "voyage", saved)
+    store_save(tab, saved)
     for _ in 0..4 {
       tab.click("Hint")
       expect prompt_shown(tab).starts_with("The pilot would move")
@@ -50,26 +50,26 @@ test "hints clear a warning even if things have to get worse first" {
 
 test "Redo retakes undone steps one at a time, by button or key, and they outlast a reload" {
   tab = open_tab("/")
-  tab.store(:local, "voyage", save(:neap, "o6C - o6D"))
+  store_save(tab, save(:neap, "o6C - o6D"))
   expect tab.is_disabled("Redo")
   for _ in 0..3 { tab.click("Undo") }
   tab.reload()
   expect lengths(tab) == dealt_lengths and tab.is_disabled("Undo")
   tab.click("Redo")
   expect lengths(tab) == "11 12 11 10 12 11" and tab.is_visible("3 moves left this hour")
-  expect tab.stored(:local, "voyage") == save_with_waiting(:neap, "o6C", "- o6D")
+  expect stored_save(tab) == save_with_waiting(:neap, "o6C", "- o6D")
   for _ in 0..3 { tab.press("r") }
-  expect tab.stored(:local, "voyage") == save(:neap, "o6C - o6D") and tab.is_disabled("Redo")
+  expect stored_save(tab) == save(:neap, "o6C - o6D") and tab.is_disabled("Redo")
 }
 
 test "the next waiting step keeps the rest, a refused one drops none, and any other drops all" {
   tab = open_tab("/")
-  tab.store(:local, "voyage", save_with_waiting(:neap, "", "o6C - o6D -"))
+  store_save(tab, save_with_waiting(:neap, "", "o6C - o6D -"))
   shift(tab, "shell 4 on the coil", "Curlew")
   for key in ["1", "2", "d"] { tab.press(key) }
-  expect tab.stored(:local, "voyage") == save_with_waiting(:neap, "o6C -", "o6D -")
+  expect stored_save(tab) == save_with_waiting(:neap, "o6C -", "o6D -")
   tab.click("Draw")
-  expect tab.stored(:local, "voyage") == save(:neap, "o6C - -") and tab.is_disabled("Redo")
+  expect stored_save(tab) == save(:neap, "o6C - -") and tab.is_disabled("Redo")
 }
 
 test "a draw that was taken back loses again when it's redone" {
@@ -81,7 +81,7 @@ test "a draw that was taken back loses again when it's redone" {
 test "a redone draw logs its win, once" {
   won = recording(:neap).steps
   tab = open_tab("/")
-  tab.store(:local, "voyage", save(:neap, won))
+  store_save(tab, save(:neap, won))
   for _ in 0..2 {
     for button in ["Undo", "Redo", "Play another"] { tab.click(button) }
     expect tab.texts(css(".record")) == ["1 won, best 23 moves", "Not won yet", "Not won yet"]

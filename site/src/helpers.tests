@@ -12,6 +12,8 @@
 import json
 import test_tabs { BoundingBox, BrowserTab, css, open_blank_tab, wait }
 import extra/sortable/dragging { Point }
+import ./recorded { recording }
+import ./tides { Tides }
 import ./voyage { Voyage }
 
 pub const boat_names: List<Text> = ["Avocet", "Bittern", "Curlew", "Dunlin", "Eider", "Fulmar"]
@@ -55,8 +57,22 @@ pub const spring_dead_end = "B2C - C0A A3C -"
 // Six boats can't have more than eight hazards, which these steps bring about in hour 3.
 pub const eight_hazards = "o6C - o6D - - A4D B3A D1C F0E"
 
+pub fn before_last_draw(steps: Str) -> Text {
+  steps.trim().strip_suffix("-") else panic("those steps don't end with a draw")
+}
+
+// The steps of a level's recorded win, with its last draw still to make.
+pub fn nearly_won(level: Tides) -> Text { before_last_draw(recording(level).steps) }
+
+// Saves a game as another tab would. A tab that doesn't hear of it has fallen behind.
+pub fn store_save(tab: BrowserTab, saved: Str?, is_heard: Bool = true) {
+  tab.store(:local, "voyage", saved, is_heard: is_heard)
+}
+
+pub fn stored_save(tab: BrowserTab) -> Text? { tab.stored(:local, "voyage") }
+
 pub fn saved_game(tab: BrowserTab) -> Voyage {
-  json.decode<Voyage>(tab.stored(:local, "voyage") else panic("no game has been saved"))
+  json.decode<Voyage>(stored_save(tab) else panic("no game has been saved"))
 }
 
 pub fn prompt_shown(tab: BrowserTab) -> Text { tab.texts(css("#prompt")).join("") }

@@ -1,5 +1,8 @@
 import test_tabs { BrowserTab, css, open_tab }
-import ./helpers { lengths, neap_dead_end, prompt_shown, shift, spring_dead_end, wait_for_lookout }
+import ./helpers {
+  before_last_draw, lengths, neap_dead_end, prompt_shown, shift, spring_dead_end, store_save,
+  stored_save, wait_for_lookout,
+}
 import ./recorded { save, save_with_waiting }
 
 with test_tabs
@@ -61,7 +64,7 @@ test "wasting the moves of an hour that had a way out doesn't make it a dead end
 
 test "the draw doesn't wait for the search, and a hint that comes before its answer agrees after" {
   tab = open_tab("/")
-  tab.store(:local, "voyage", save(:spring, spring_dead_end[..spring_dead_end.size - 1]))
+  store_save(tab, save(:spring, before_last_draw(spring_dead_end)))
   tab.click("Draw")
   expect tab.is_visible("Hour 2 of 24") and dead_end(tab) == ""
   tab.click("Hint")
@@ -71,7 +74,7 @@ test "the draw doesn't wait for the search, and a hint that comes before its ans
 
 test "an answer isn't shown in a position that the game has gone to since" {
   tab = open_tab("/")
-  tab.store(:local, "voyage", save(:spring, spring_dead_end))
+  store_save(tab, save(:spring, spring_dead_end))
   tab.click("Undo")
   wait_for_lookout()
   expect dead_end(tab) == ""
@@ -80,14 +83,14 @@ test "an answer isn't shown in a position that the game has gone to since" {
   expect dead_end(tab) == "Hour 2 is a dead end"
 
   // This is hour 2 of the same deal, reached another way.
-  tab.store(:local, "voyage", save(:spring, "E1C o6E o5B - o5F o4A o3D -"))
+  store_save(tab, save(:spring, "E1C o6E o5B - o5F o4A o3D -"))
   expect dead_end(tab) == "" and tab.is_visible("Hour 2 of 24")
 }
 
 test "Go back is offered through a dead end and its loss, and the hints win from where it lands" {
   set_time_limit(3m)
   tab = open_tab("/")
-  tab.store(:local, "voyage", save(:neap, neap_dead_end))
+  store_save(tab, save(:neap, neap_dead_end))
   expect offered(tab) == "Go back to hour 2"
   shift(tab, "fish 5 on the coil", "Bittern")
   expect tab.is_enabled("Go back to hour 2")
@@ -110,7 +113,7 @@ test "Go back is offered through a dead end and its loss, and the hints win from
 test "Go back passes an hour that hints don't win from, and its steps wait through a reload" {
   set_time_limit(2m)
   tab = open_tab("/")
-  tab.store(:local, "voyage", save(:spring, ""))
+  store_save(tab, save(:spring, ""))
   for key in "2 3 d 3 3 3 1 1 1 1 1 3".words() { tab.press(key) }
   expect offered(tab) == "" and dead_end(tab) == ""
   tab.press("d")
@@ -130,7 +133,7 @@ test "Go back passes an hour that hints don't win from, and its steps wait throu
 test "after Go back, the old course can be taken up by hand, or left" {
   set_time_limit(2m)
   tab = open_tab("/")
-  tab.store(:local, "voyage", save(:spring, spring_dead_end))
+  store_save(tab, save(:spring, spring_dead_end))
   wait_for_lookout()
   tab.click("Go back to hour 0")
   shift(tab, "fish 1 on Bittern", "Curlew")
@@ -146,7 +149,7 @@ test "after Go back, the old course can be taken up by hand, or left" {
 
 test "Go back keeps the steps that were already waiting, behind its own" {
   tab = open_tab("/")
-  tab.store(:local, "voyage", save(:spring, "{spring_dead_end} -"))
+  store_save(tab, save(:spring, "{spring_dead_end} -"))
   wait_for_lookout()
   for button in ["Take back the draw", "Go back to hour 0"] { tab.click(button) }
   for _ in 0..6 { tab.click("Redo") }
@@ -155,20 +158,20 @@ test "Go back keeps the steps that were already waiting, behind its own" {
 
 test "one game's way back isn't offered in another, and a tab that's behind only catches up" {
   tab = open_tab("/")
-  tab.store(:local, "voyage", save(:neap, "o6C - - - -"))
+  store_save(tab, save(:neap, "o6C - - - -"))
   expect offered(tab) == "Go back to hour 3"
-  tab.store(:local, "voyage", save(:neap, "-"))
+  store_save(tab, save(:neap, "-"))
   expect tab.is_disabled("Finding a way back") and offered(tab) == "Go back to hour 0"
   missed = save_with_waiting(:neap, "o6C -", "o6D")
-  tab.store(:local, "voyage", missed, is_heard: false)
+  store_save(tab, missed, is_heard: false)
   tab.click("Go back to hour 0")
-  expect tab.stored(:local, "voyage") == missed and tab.is_visible("Hour 1 of 24")
+  expect stored_save(tab) == missed and tab.is_visible("Hour 1 of 24")
   expect prompt_shown(tab) == "Get ready for the hours ahead, or draw to move the tide."
 }
 
 test "a save with a seed that hints can't win is promised no way back" {
   set_time_limit(2m)
   tab = open_tab("/")
-  tab.store(:local, "voyage", save(:neap, "-").replace(`"seed":1`, `"seed":5`))
+  store_save(tab, save(:neap, "-").replace(`"seed":1`, `"seed":5`))
   expect offered(tab) == "" and tab.is_visible("Trouble in hour 1")
 }

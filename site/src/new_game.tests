@@ -1,5 +1,5 @@
 import test_tabs { css, open_tab, role }
-import ./helpers { dealt_lengths, encloses, lengths, shift }
+import ./helpers { dealt_lengths, encloses, lengths, nearly_won, shift, store_save }
 import ./recorded { recording, save }
 
 with test_tabs
@@ -47,16 +47,15 @@ test "a bad number deals nothing, and Cancel keeps the game" {
 }
 
 test "the dialog warns of just those games that have steps and aren't won" {
-  won = recording(:neap).steps
   tab = open_tab("/")
   for (saved, is_warned) in [
     (save(:neap, ""), false),
     (save(:neap, "o6C"), true),
     (save(:neap, "-"), true),
-    (save(:neap, won[..won.size - 1]), true),
-    (save(:neap, won), false),
+    (save(:neap, nearly_won(:neap)), true),
+    (save(:neap, recording(:neap).steps), false),
   ] {
-    tab.store(:local, "voyage", saved)
+    store_save(tab, saved)
     tab.click("New game")
     expect (saved, tab.has_text(role(:dialog), "Dealing ends the game")) == (saved, is_warned)
     tab.click("Cancel")

@@ -1,7 +1,10 @@
 import random
 import test_tabs { BoundingBox, BrowserTab, css, open_tab, wait }
-import ./helpers { dealt_lengths, eight_hazards, encloses, lengths, open_device, shift, warnings }
-import ./recorded { recording, save, save_with_waiting }
+import ./helpers {
+  dealt_lengths, eight_hazards, encloses, lengths, nearly_won, open_device, shift, store_save,
+  warnings,
+}
+import ./recorded { save, save_with_waiting }
 
 with test_tabs
 
@@ -32,9 +35,8 @@ test "boats that collide are drawn hull to hull, and the deal can be started ove
 }
 
 test "the last draw can lose too, and then no win is logged" {
-  steps = recording(:neap).steps
   tab = open_tab("/")
-  tab.store(:local, "voyage", save(:neap, steps[..steps.size - 1]))
+  store_save(tab, save(:neap, nearly_won(:neap)))
   shift(tab, "anchor 6 on Curlew", "Eider")
   tab.click("Draw anyway")
   expect tab.texts(css("#outcome h2")) == ["Trouble in hour 24"]
@@ -156,8 +158,7 @@ test "on a phone that's scrolled down to New game, a loss, a redone loss and a w
     tab.tap("Take back the draw")
   }
 
-  won = recording(:neap).steps
-  tab.store(:local, "voyage", save(:neap, won[..won.size - 1]))
+  store_save(tab, save(:neap, nearly_won(:neap)))
   scroll_to_foot(tab)
   tab.tap("Draw")
   expect placard_in_view(tab, width, height) == victory
@@ -165,12 +166,11 @@ test "on a phone that's scrolled down to New game, a loss, a redone loss and a w
 
 test "whatever step ends a game, and however the page was scrolled, its placard comes into view" {
   set_time_limit(5m)
-  won = recording(:neap).steps
   fourth_loss: List<Text> = [
     "Trouble in hour 4", "Go back to hour 3", "Take back the draw", "Start over",
   ]
   (steps, expected) =
-    each(("", first_loss), (eight_hazards[..], fourth_loss), (won[..won.size - 1], victory))
+    each(("", first_loss), (eight_hazards[..], fourth_loss), (nearly_won(:neap), victory))
   has_touch = each(true, false)
   tab = open_device(375, 667, has_touch)
   var rng = random.new(steps.size + Int(has_touch))
@@ -180,7 +180,7 @@ test "whatever step ends a game, and however the page was scrolled, its placard 
     tab.resize(width, height)
     scroller = if width > height or width >= 860 { "#prompt" } else { "#harbor" }
     for pass, scrolled in [2000.0, F64(rng.below(200))] {
-      tab.store(:local, "voyage", save_with_waiting(:neap, steps, "-"))
+      store_save(tab, save_with_waiting(:neap, steps, "-"))
       for down in [-2000.0, scrolled] { tab.scroll_by(css(scroller), 0.0, down) }
       match (turn + pass) % 5 {
         0 => tab.click(css(".draw"))

@@ -1,5 +1,8 @@
 import test_tabs { BrowserTab, css, open_blank_tab, open_tab }
-import ./helpers { dealt_lengths, lengths, prompt_shown, shift, wait_for_lookout }
+import ./helpers {
+  dealt_lengths, lengths, nearly_won, prompt_shown, shift, store_save, stored_save,
+  wait_for_lookout,
+}
 import ./recorded { recording, save, save_with_waiting }
 import ./tides { Tides }
 
@@ -26,9 +29,9 @@ test "two tabs share the game, and one lets go of a card that the other has move
 test "a tab that has fallen behind catches up, and doesn't draw in a position it never showed" {
   tab = open_tab("/")
   shift(tab, "shell 4 on the coil", "Dunlin")
-  in_danger = tab.stored(:local, "voyage")
+  in_danger = stored_save(tab)
   shift(tab, "shell 4 on Dunlin", "Curlew")
-  tab.store(:local, "voyage", in_danger, is_heard: false)
+  store_save(tab, in_danger, is_heard: false)
   tab.click("Draw")
   expect lengths(tab) == "11 12 7 14 12 11" and tab.is_visible("Hour 0 of 24")
 }
@@ -36,7 +39,7 @@ test "a tab that has fallen behind catches up, and doesn't draw in a position it
 test "a tab that has fallen behind doesn't undo a step that it never showed" {
   tab = open_tab("/")
   shift(tab, "shell 4 on the coil", "Curlew")
-  tab.store(:local, "voyage", save(:neap, "o6C - o6D"), is_heard: false)
+  store_save(tab, save(:neap, "o6C - o6D"), is_heard: false)
   tab.click("Undo")
   expect lengths(tab) == "11 12 11 14 12 11"
   tab.click("Undo")
@@ -57,7 +60,7 @@ test "a tab that has missed a move and its Undo catches up, and can then redo th
   shift(other, "shell 4 on the coil", "Curlew")
   other.click("Undo")
   tab = open_tab("/")
-  tab.store(:local, "voyage", other.stored(:local, "voyage"), is_heard: false)
+  store_save(tab, stored_save(other), is_heard: false)
   tab.click("Draw anyway")
   expect tab.is_visible("Hour 0 of 24") and lengths(tab) == dealt_lengths
   tab.click("Redo")
@@ -66,7 +69,7 @@ test "a tab that has missed a move and its Undo catches up, and can then redo th
 
 test "a waiting step that isn't allowed is dropped from a save" {
   tab = open_tab("/")
-  tab.store(:local, "voyage", save_with_waiting(:neap, "", "A99o - -"))
+  store_save(tab, save_with_waiting(:neap, "", "A99o - -"))
   tab.click("Redo")
   expect tab.is_visible("Trouble in hour 1") and tab.is_disabled("Redo")
 }
@@ -74,7 +77,7 @@ test "a waiting step that isn't allowed is dropped from a save" {
 test "a tab that has fallen behind doesn't call matching cards a mismatch" {
   tab = open_tab("/")
   tab.click("shell 5 on Fulmar")
-  tab.store(:local, "voyage", save(:neap, "o6C"), is_heard: false)
+  store_save(tab, save(:neap, "o6C"), is_heard: false)
   tab.click("Put on Avocet")
   expect lengths(tab) == "11 12 11 10 12 11"
   expect prompt_shown(tab) == "Get ready for the hours ahead, or draw to move the tide."
@@ -83,7 +86,7 @@ test "a tab that has fallen behind doesn't call matching cards a mismatch" {
 test "a tab that has fallen behind doesn't start over a game that it never showed" {
   tab = open_tab("/")
   tab.click("Draw anyway")
-  tab.store(:local, "voyage", save(:neap, "o6C - o6D - - -"), is_heard: false)
+  store_save(tab, save(:neap, "o6C - o6D - - -"), is_heard: false)
   tab.click("Start over")
   expect lengths(tab) == "11 12 11 14 12 11" and tab.is_visible("Hour 4 of 24")
 }
@@ -93,15 +96,15 @@ test "agreeing to start over can't erase a game that another tab has since rescu
   rescued = save(:neap, "o6C -")
   tab = open_tab("/")
   for button in ["Draw anyway", "Start over"] { tab.click(button) }
-  tab.store(:local, "voyage", rescued, is_heard: is_heard)
+  store_save(tab, rescued, is_heard: is_heard)
   if not is_heard { tab.click("Erase and start over") }
-  expect tab.count(css("dialog")) == 0 and tab.stored(:local, "voyage") == rescued
+  expect tab.count(css("dialog")) == 0 and stored_save(tab) == rescued
   expect lengths(tab) == "11 12 11 10 12 11" and tab.is_visible("Hour 1 of 24")
 }
 
 test "a tab that has fallen behind warns of the game that a deal would end, and then deals" {
   tab = open_tab("/")
-  tab.store(:local, "voyage", save(:neap, "o6C - o6D - - -"), is_heard: false)
+  store_save(tab, save(:neap, "o6C - o6D - - -"), is_heard: false)
   tab.click("New game")
   tab.type("Deal number", "2")
   tab.click("Deal")
@@ -116,23 +119,23 @@ test "a double click on Deal doesn't erase the game that its first half caught u
   missed = save(:neap, "o6C - - - -")
   tab = open_tab("/")
   tab.set_reduced_motion(true)
-  tab.store(:local, "voyage", missed, is_heard: false)
+  store_save(tab, missed, is_heard: false)
   tab.click("New game")
 
   // The warning pushes the button down, and this point stays on it.
   tab.point_at("Deal", 20.0, tab.bounding_box("Deal").height - 2.0)
   tab.double_click("Deal")
-  expect tab.stored(:local, "voyage") == missed
+  expect stored_save(tab) == missed
   expect tab.is_visible("Dealing ends the game that you're playing.")
 }
 
 test "a tab that has missed a new deal catches up, though neither game has a step" {
   tab = open_tab("/")
   dealt = save(:middling, "")
-  tab.store(:local, "voyage", dealt, is_heard: false)
+  store_save(tab, dealt, is_heard: false)
   tab.click("Draw anyway")
   expect tab.is_visible("Middling tides, deal 1") and tab.is_visible("Hour 0 of 24")
-  expect lengths(tab) == "10 11 6 9 11 10" and tab.stored(:local, "voyage") == dealt
+  expect lengths(tab) == "10 11 6 9 11 10" and stored_save(tab) == dealt
 }
 
 test "a move, a draw, Undo, Redo and a deal each spare a missed game that differs in just one part" {
@@ -153,10 +156,10 @@ test "a move, a draw, Undo, Redo and a deal each spare a missed game that differ
     "Redo",
     "New game, Deal",
   ] {
-    tab.store(:local, "voyage", shown)
-    tab.store(:local, "voyage", missed, is_heard: false)
+    store_save(tab, shown)
+    store_save(tab, missed, is_heard: false)
     for button in buttons.split_text(", ") { tab.click(button) }
-    expect (buttons, tab.stored(:local, "voyage")) == (buttons, some(missed))
+    expect (buttons, stored_save(tab)) == (buttons, some(missed))
 
     // If the missed game's step had been refused, its steps would differ too.
     tab.press("escape")
@@ -172,17 +175,17 @@ test "no button in a tab that has fallen behind writes over the game that it mis
   shown = each("", "o6C -", "-", recording(:neap).steps[..])
   missed = save(:spring, "E1C o6E o5B -")
   tab = open_tab("/")
-  tab.store(:local, "voyage", save(:neap, shown))
+  store_save(tab, save(:neap, shown))
   wait_for_lookout()
   labels = tab.texts(css(every_button))
   expect labels.has("New game") and labels.has("Go back to hour 0") == (shown == "-")
   for label in labels {
-    tab.store(:local, "voyage", save(:neap, shown))
+    store_save(tab, save(:neap, shown))
     wait_for_lookout()
-    tab.store(:local, "voyage", missed, is_heard: false)
+    store_save(tab, missed, is_heard: false)
     tab.click(css(every_button, text: label))
     if tab.count(css("dialog")) > 0 { tab.click(css("dialog .primary")) }
-    expect (label, tab.stored(:local, "voyage")) == (label, some(missed))
+    expect (label, stored_save(tab)) == (label, some(missed))
     tab.press("escape")
   }
 }
@@ -190,7 +193,7 @@ test "no button in a tab that has fallen behind writes over the game that it mis
 // Neither Go back nor two presses of Undo reach back as far as these steps.
 fn has_its_opening(tab: BrowserTab) -> Bool {
   opening = save(:neap, "o6C -").replace("]}", "")
-  tab.stored(:local, "voyage") is some(stored) and stored.starts_with(opening)
+  stored_save(tab) is some(stored) and stored.starts_with(opening)
 }
 
 test "no button erases a game that isn't won without a warning, even if it's pressed twice" {
@@ -198,11 +201,11 @@ test "no button erases a game that isn't won without a warning, even if it's pre
   played = each("o6C - o6D -", "o6C - - - -")
   by_key = each(false, true)
   tab = open_tab("/")
-  tab.store(:local, "voyage", save(:neap, played))
+  store_save(tab, save(:neap, played))
   wait_for_lookout()
   var erased_by = List<Text>()
   for label in tab.texts(css(every_button)) {
-    tab.store(:local, "voyage", save(:neap, played))
+    store_save(tab, save(:neap, played))
     wait_for_lookout()
     button = css(every_button, text: label)
     if by_key {
@@ -227,19 +230,19 @@ test "a save that's unreadable, or has an impossible move, gives a sound game" {
   tab = open_blank_tab()
   deal = `"deal":{"tides":"neap","number":1,"seed":1}`
   cheat = `{"shift":{"grip":{"pile":{"rope":2},"start":99},"to":"coil"}}`
-  tab.store(:local, "voyage", "nonsense")
+  store_save(tab, "nonsense")
   tab.visit("/")
   expect lengths(tab) == dealt_lengths and tab.is_visible("Hour 0 of 24")
-  tab.store(:local, "voyage", "\{{deal},\"steps\":[{cheat},\"draw\"]}")
+  store_save(tab, "\{{deal},\"steps\":[{cheat},\"draw\"]}")
   expect lengths(tab) == dealt_lengths and tab.is_visible("Hour 1 of 24")
 }
 
 test "a step that's skipped in a save isn't undone, or counted as a move" {
   tab = open_tab("/")
-  tab.store(:local, "voyage", save(:neap, "- - -"))
+  store_save(tab, save(:neap, "- - -"))
   tab.click("Take back the draw")
   expect tab.is_visible("Hour 0 of 24") and tab.is_disabled("Undo")
-  tab.store(:local, "voyage", save(:neap, "A99o {recording(:neap).steps}"))
+  store_save(tab, save(:neap, "A99o {recording(:neap).steps}"))
   expect tab.is_visible("You brought six boats through two tides in 23 moves.")
 }
 
@@ -256,12 +259,12 @@ test "a save from the first release is taken up where it stopped, on each level"
   tab = open_blank_tab()
   for level in Tides.all {
     won = recording(level)
-    tab.store(:local, "voyage", save(level, won.steps[..won.steps.size - 1]), is_heard: false)
+    store_save(tab, save(level, nearly_won(level)), is_heard: false)
     tab.visit("/")
     expect tab.is_visible("{level.title}, deal 1") and tab.is_visible("Hour 23 of 24")
     tab.click("Draw")
     expect tab.is_visible("You brought six boats through two tides in {won.move_count} moves.")
-    expect tab.stored(:local, "voyage") == save(level, won.steps)
+    expect stored_save(tab) == save(level, won.steps)
   }
 
   tab.click("Play another")

@@ -1,5 +1,8 @@
 import test_tabs { BoundingBox, BrowserTab, css, open_blank_tab, open_tab, role, wait }
-import ./helpers { chosen, dealt_lengths, encloses, hour_button, lengths, shift, warnings }
+import ./helpers {
+  chosen, dealt_lengths, encloses, hour_button, lengths, nearly_won, shift, store_save, stored_save,
+  warnings,
+}
 import ./recorded { recording, save, save_with_waiting }
 
 with test_tabs
@@ -11,7 +14,7 @@ const not_opened = "Another tab has changed the game, so the link wasn't opened.
 
 fn open_over(saved: Str, address: Str) -> BrowserTab {
   tab = open_blank_tab()
-  tab.store(:local, "voyage", saved)
+  store_save(tab, saved)
   tab.visit(address)
   tab
 }
@@ -58,7 +61,7 @@ test "a link saves just what its tides and number do in New game" {
   mine.type("Deal number", number)
   mine.click("Deal")
   friends = open_tab("/?tides={level}&deal={number}", browser: "a friend's")
-  expect friends.stored(:local, "voyage") == mine.stored(:local, "voyage")
+  expect stored_save(friends) == stored_save(mine)
   expect lengths(friends) == lengths(mine)
 }
 
@@ -75,20 +78,20 @@ test "a link that names no deal opens as the plain address does, and says so" {
   tab = open_tab("/?{query}")
   wait(1m)
   expect shows_start(tab, "Neap tides, deal 1", dealt_lengths) and tab.is_visible(no_deal)
-  expect tab.stored(:local, "voyage") is none and tab.address() == "/"
+  expect stored_save(tab) is none and tab.address() == "/"
 }
 
 test "other parameters alone aren't a link" {
   tab = open_tab("/?from=chat")
   expect shows_start(tab, "Neap tides, deal 1", dealt_lengths) and not tab.is_visible(no_deal)
-  expect tab.stored(:local, "voyage") is none and tab.address() == "/?from=chat"
+  expect stored_save(tab) is none and tab.address() == "/?from=chat"
 }
 
 test "a link that names no deal leaves a game alone" {
   played = save(:neap, "o6C -")
   tab = open_over(played, "/?tides=spring")
   expect tab.is_visible(no_deal) and tab.is_visible("Hour 1 of 24") and not is_asking(tab)
-  expect tab.stored(:local, "voyage") == played
+  expect stored_save(tab) == played
 }
 
 test "after a win, a link deals at once, even the same deal, and the win still counts" {
@@ -96,8 +99,7 @@ test "after a win, a link deals at once, even the same deal, and the win still c
     ("/?tides=middling&deal=7", "Middling tides, deal 7", "6 11 9 10 10 10"),
     ("/?tides=neap&deal=1", "Neap tides, deal 1", dealt_lengths),
   )
-  won = recording(:neap).steps
-  tab = open_over(save(:neap, won[..won.size - 1]), "/")
+  tab = open_over(save(:neap, nearly_won(:neap)), "/")
   tab.click("Draw")
   tab.visit(address)
   expect shows_start(tab, deal, ropes)
@@ -120,8 +122,7 @@ test "a linked game outlasts a reload, and so does the deal that follows it" {
 }
 
 test "a linked game's win outlasts a reload" {
-  won = recording(:neap).steps
-  tab = open_over(save(:neap, won[..won.size - 1]), "/?tides=neap&deal=1")
+  tab = open_over(save(:neap, nearly_won(:neap)), "/?tides=neap&deal=1")
   tab.click("Draw")
   tab.reload()
   expect tab.is_visible("The fleet is safe") and tab.address() == "/"
@@ -135,7 +136,7 @@ test "a link to the deal that's being played carries on with it" {
   played = games_worth_keeping()[each(0..3)]
   tab = open_over(played, "/?tides=neap&deal=1")
   expect not is_asking(tab)
-  expect tab.stored(:local, "voyage") == played
+  expect stored_save(tab) == played
 }
 
 test "a link asks before it erases a game that's begun, lost or waiting for Redo" {
@@ -143,7 +144,7 @@ test "a link asks before it erases a game that's begun, lost or waiting for Redo
   tab = open_over(played, spring_42)
   expect tab.is_visible("Open spring deal 42?")
   expect tab.is_visible("Dealing ends the game that you're playing.")
-  expect tab.stored(:local, "voyage") == played
+  expect stored_save(tab) == played
   tab.click("Erase and deal")
   expect shows_start(tab, "Spring tides, deal 42", spring_42_lengths)
   expect tab.address() == spring_42 and not tab.is_visible(not_opened)
@@ -161,16 +162,16 @@ test "a no, Escape or a stray Enter keeps the game, and a reload doesn't ask aga
   if key == "" { tab.click("Keep this game") } else { tab.press(key) }
   expect tab.address() == "/" and not is_asking(tab) and not tab.is_visible(not_opened)
   tab.reload()
-  expect tab.stored(:local, "voyage") == played and not is_asking(tab)
+  expect stored_save(tab) == played and not is_asking(tab)
 }
 
 test "a yes can't erase a game that another tab has since changed" {
   is_heard = each(true, false)
   later = save(:neap, "o6C - o6D")
   tab = open_over(save(:neap, "o6C"), spring_42)
-  tab.store(:local, "voyage", later, is_heard: is_heard)
+  store_save(tab, later, is_heard: is_heard)
   if not is_heard { tab.click("Erase and deal") }
-  expect tab.stored(:local, "voyage") == later and lengths(tab) == "11 12 11 14 12 11"
+  expect stored_save(tab) == later and lengths(tab) == "11 12 11 14 12 11"
   expect tab.is_visible(not_opened) and not is_asking(tab) and tab.address() == "/"
 }
 
@@ -228,13 +229,13 @@ test "copying changes nothing in the game, and a friend starts from the deal" {
   shift(tab, "shell 4 on the coil", "Curlew")
   for button in ["Draw", css(".draw"), "Undo"] { tab.click(button) }
   for control in [hour_button(3), "shell 5 on Fulmar"] { tab.click(control) }
-  before = tab.stored(:local, "voyage")
+  before = stored_save(tab)
   copied = copy_from(tab)
   expect copied == "/?tides=neap&deal=1" and tab.address() == "/"
   expect tab.is_visible("Hour 1 of 24") and lengths(tab) == "11 12 11 10 12 11"
   expect tab.is_visible("4 moves left this hour") and tab.is_enabled("Redo")
   expect tab.count(css(".held")) == 1 and chosen(tab) == "+3"
-  expect tab.stored(:local, "voyage") == before
+  expect stored_save(tab) == before
   expect shows_start(open_tab(copied, browser: "a friend's"), "Neap tides, deal 1", dealt_lengths)
 }
 
@@ -242,7 +243,7 @@ test "Copy link works after a win or a loss" {
   ended = save(:spring, each(recording(:spring).steps[..], "-"))
   tab = open_over(ended, "/")
   expect copy_from(tab) == "/?tides=spring&deal=1"
-  expect tab.count(css("#outcome")) == 1 and tab.stored(:local, "voyage") == ended
+  expect tab.count(css("#outcome")) == 1 and stored_save(tab) == ended
 }
 
 type Refusing {}

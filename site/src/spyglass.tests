@@ -1,6 +1,9 @@
 import test_tabs { BrowserTab, css, open_tab, wait }
-import ./helpers { chosen, counts, hour_button, is_near, lengths, outlook, shift, warnings }
-import ./recorded { recording, save }
+import ./helpers {
+  before_last_draw, chosen, counts, hour_button, is_near, lengths, nearly_won, outlook, shift,
+  store_save, stored_save, warnings,
+}
+import ./recorded { save }
 
 with test_tabs
 
@@ -54,7 +57,7 @@ test "the dashed line and the swings are drawn for the chosen hour" {
 
 test "a safe hour says so, though the next draw isn't safe" {
   tab = open_tab("/")
-  tab.store(:local, "voyage", save(:neap, "o6C - - -"))
+  store_save(tab, save(:neap, "o6C - - -"))
   tab.click(hour_button(4))
   expect outlook(tab) == ["Outlook for hour 7"] and tab.is_visible("Every boat would ride safely.")
   expect warnings(tab) == ["Dunlin will snap 1 short"] and tab.is_visible("Draw anyway")
@@ -72,7 +75,7 @@ test "the arrows go along the row and stop at its ends, and looking leaves held 
   expect chosen(tab) == "+5"
   tab.click(hour_button(6))
   tab.press("right")
-  expect chosen(tab) == "+6" and tab.stored(:local, "voyage") is none
+  expect chosen(tab) == "+6" and stored_save(tab) is none
   tab.click(css(".destination:not(.faint)"))
   expect lengths(tab) == "11 12 11 10 12 11" and tab.is_visible("3 moves left this hour")
 }
@@ -102,26 +105,25 @@ test "another tab's move leaves the choice, and its draw or its deal ends it for
   tab = open_tab("/")
   for changed in [save(:neap, "o6C -"), save(:spring, "")] {
     tab.click(hour_button(3))
-    tab.store(:local, "voyage", save(:neap, "o6C"))
+    store_save(tab, save(:neap, "o6C"))
     expect chosen(tab) == "+3"
     for saved in [changed, save(:neap, "")] {
-      tab.store(:local, "voyage", saved)
+      store_save(tab, saved)
       expect chosen(tab) == "+1"
     }
   }
 }
 
 test "no hour past the last can be chosen, and a finished game has no counts or outlook" {
-  won = recording(:neap).steps
   tab = open_tab("/")
-  tab.store(:local, "voyage", save(:neap, won[..won.size - 3]))
+  store_save(tab, save(:neap, before_last_draw(nearly_won(:neap))))
   expect tab.is_visible("Hour 22 of 24")
     and tab.texts(css("#tide-table button small")) == ["+1", "+2"]
   for key in ["right", "right"] { tab.press(key) }
   expect outlook(tab) == ["Outlook for hour 24"]
   for key in ["d", "right", "d", "right"] { tab.press(key) }
   expect tab.is_visible("The fleet is safe") and counts(tab) == "" and outlook(tab) == []
-  tab.store(:local, "voyage", save(:neap, "-"))
+  store_save(tab, save(:neap, "-"))
   tab.press("right")
   expect tab.count(css("#tide-table button")) == 0 and outlook(tab) == []
 }

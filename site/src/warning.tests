@@ -2,17 +2,18 @@ import json
 import random
 import test_tabs { BoundingBox, BrowserTab, css, open_tab, wait }
 import ./cards { Suit }
-import ./helpers { boat_names, counts, encloses, hour_button, number, outlook, warnings }
+import ./helpers {
+  boat_names, counts, eight_hazards, encloses, hour_button, number, outlook, store_save, warnings,
+}
 import ./recorded { recording, save }
 import ./tides { Tides }
 import ./voyage { Voyage }
 
 with test_tabs
 
-// Six boats can't have more than eight.
 test "eight hazards at once are all in the warning, and then all on the placard" {
   tab = open_tab("/")
-  tab.store(:local, "voyage", save(:neap, "o6C - o6D - - A4D B3A D1C F0E"))
+  store_save(tab, save(:neap, eight_hazards))
   for (width, height, holder) in [(1100, 600, "#office"), (360, 700, "#harbor")] {
     tab.resize(width, height)
     wait(1s)
@@ -145,7 +146,7 @@ test "at every hour of every level, the warning, the outlook and the placard agr
   var hazard_counts = List<Int>()
   for hour in 0..24 {
     played = strayed(level, hour)
-    tab.store(:local, "voyage", json.encode(played))
+    store_save(tab, json.encode(played))
     drop = recording(level).drops[hour + 1]
     lengths = read_ropes(tab, played.game())
     page = expected(lengths, drop)
