@@ -1,8 +1,9 @@
 import random
 import test_tabs { BoundingBox, BrowserTab, css, open_tab, wait }
+import extra/sortable/dragging { Point }
 import ./helpers {
-  boat_names, chosen, counts, eight_hazards, encloses, hour_button, neap_dead_end, nearly_won,
-  number, open_device, prompt_shown, store_save,
+  boat_names, chosen, counts, eight_hazards, encloses, hour_button, middle, neap_dead_end,
+  nearly_won, number, open_device, prompt_shown, store_save, tap_at,
 }
 import ./recorded { recording, save }
 
@@ -73,17 +74,14 @@ test "taking every hint wins, and the page keeps the rules at every hour" {
 }
 
 test "on a phone, the whole fleet and the Draw button are in view, and a boat lifts its end card" {
-  tab = open_tab("/")
-  tab.resize(360, 700)
-  wait(1s)
+  tab = open_device(360, 700, has_touch: false, is_animated: true)
   expect not tab.overflows_horizontally(css("html"))
   for place in tab.bounding_boxes(css(".face, .nameplate, .draw")) {
     expect place.x + place.width <= 360.0 and place.y + place.height <= 700.0
   }
 
   hull = tab.bounding_boxes(css(".hull"))[2]
-  tab.finger_down(css("main"), hull.x + hull.width / 2.0, hull.y + hull.height)
-  tab.finger_up()
+  tap_at(tab, Point { ..middle(hull), y: hull.y + hull.height })
   tab.tap("Put on Fulmar")
   expect tab.is_visible("shell 1 on Fulmar")
   for button in ["New game", "Deal"] { tab.tap(button) }
@@ -102,10 +100,7 @@ fn check_in_view(tab: BrowserTab, width: Int, height: Int) {
 test "on a phone that's held sideways, taking every hint wins with no scrolling" {
   set_time_limit(4m)
   (width, height) = each((800, 380), (667, 375))
-  tab = open_tab("/")
-  tab.set_reduced_motion(true)
-  tab.resize(width, height)
-  wait(1s)
+  tab = open_device(width, height, has_touch: false)
   for _ in 0..24 {
     loop {
       tab.tap("Hint")
@@ -127,8 +122,7 @@ test "on a phone that's held sideways, taking every hint wins with no scrolling"
 test "on any phone held sideways, all that play needs is in view, and no placard hides it" {
   set_time_limit(4m)
   steps: Text = each("", eight_hazards, "{eight_hazards} -", recording(:neap).steps)
-  tab = open_tab("/")
-  tab.set_reduced_motion(true)
+  tab = open_device(568, 320, has_touch: false)
   store_save(tab, save(:neap, steps))
   for (width, height) in [(568, 320), (667, 375), (740, 300), (800, 380), (860, 412), (956, 440)] {
     tab.resize(width, height)
@@ -141,8 +135,7 @@ test "on any phone held sideways, all that play needs is in view, and no placard
 }
 
 test "on a phone that's held sideways, the controls stay put, and a deal brings the hours back" {
-  tab = open_tab("/")
-  tab.resize(667, 375)
+  tab = open_device(667, 375, has_touch: false, is_animated: true)
   tab.tap("New game")
   wait(1s)
   check_in_view(tab, 667, 375)
@@ -155,9 +148,7 @@ test "on a phone that's held sideways, the controls stay put, and a deal brings 
 }
 
 test "in a low window, a deal brings the controls back" {
-  tab = open_tab("/")
-  tab.resize(1100, 560)
-  wait(1s)
+  tab = open_device(1100, 560, has_touch: false, is_animated: true)
   before = tab.bounding_box(css("#moves-left"))
   for button in ["New game", "Deal"] { tab.click(button) }
   wait(1s)
@@ -174,10 +165,7 @@ fn check_unscrolled(tab: BrowserTab, width: Int, height: Int, more: Str) {
 
 test "at 375 by 667, looking ahead, a move and a draw need no scrolling" {
   set_time_limit(2m)
-  tab = open_tab("/")
-  tab.set_reduced_motion(true)
-  tab.resize(375, 667)
-  wait(1s)
+  tab = open_device(375, 667, has_touch: false)
   for (target, ahead) in [
     (hour_button(4), "+4"),
     ("shell 4 on the coil", "+4"),
@@ -194,10 +182,7 @@ test "at 375 by 667, looking ahead, a move and a draw need no scrolling" {
 
 test "at 375 by 667, the hour is in view with all that play needs, and with Go back" {
   set_time_limit(2m)
-  tab = open_tab("/")
-  tab.set_reduced_motion(true)
-  tab.resize(375, 667)
-  wait(1s)
+  tab = open_device(375, 667, has_touch: false)
   for (targets, hour) in [
     ("shell 3 on Avocet, Put on Curlew", 0),
     ("Draw", 1),
@@ -216,8 +201,7 @@ test "at 375 by 667, the hour is in view with all that play needs, and with Go b
 test "on any upright phone, the hour shares one line with the moves, to the end of a game" {
   set_time_limit(2m)
   (steps, hour) = each((nearly_won(:neap), 23), (recording(:neap).steps, 24), ("-", 1))
-  tab = open_tab("/")
-  tab.set_reduced_motion(true)
+  tab = open_device(320, 568, has_touch: false)
   store_save(tab, save(:neap, steps))
   for (width, height) in [(320, 568), (375, 667), (390, 750), (768, 1024)] {
     tab.resize(width, height)
@@ -231,8 +215,7 @@ test "on any upright phone, the hour shares one line with the moves, to the end 
 test "on a phone, either way up, a dead end and Go back need no scrolling, nor does the placard's" {
   set_time_limit(4m)
   steps: Text = each(neap_dead_end, "{neap_dead_end} -", "{eight_hazards} -")
-  tab = open_tab("/")
-  tab.set_reduced_motion(true)
+  tab = open_device(375, 667, has_touch: false)
   store_save(tab, save(:neap, steps))
   for (width, height) in [(375, 667), (390, 750), (568, 320), (667, 375), (740, 300), (956, 440)] {
     tab.resize(width, height)

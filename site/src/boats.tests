@@ -1,7 +1,7 @@
 import json
 import random
 import test_tabs { BrowserTab, css, open_tab, wait }
-import ./helpers { boat_names, encloses, is_near, lengths, shift, store_save }
+import ./helpers { boat_names, encloses, is_near, lengths, open_device, shift, store_save }
 import ./recorded { save }
 import ./voyage { Voyage }
 
@@ -69,10 +69,7 @@ fn wrecks() -> List<Text> {
 test "just the pairs that the placard names touch, and every nameplate can be read" {
   set_time_limit(4m)
   (width, height) = each((320, 568), (640, 800), (667, 375), (1920, 1080))
-  tab = open_tab("/")
-  tab.set_reduced_motion(true)
-  tab.resize(width, height)
-  wait(1s)
+  tab = open_device(width, height, has_touch: false)
 
   // A rope of 42 fathoms shrinks the scale, which brings the other boats up near the placard.
   for saved in wrecks() + [save(:neap, "F0A o6A D1A E0A -")] {

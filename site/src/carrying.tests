@@ -2,8 +2,8 @@ import random
 import test_tabs { BrowserTab, css, open_tab, wait }
 import extra/sortable/dragging { Point }
 import ./helpers {
-  corner, dealt_lengths, is_near, lengths, middle, neap_dead_end, number, open_device, prompt_shown,
-  shift, store_save, stored_save, tap_at, wait_for_lookout,
+  corner, dealt_lengths, is_near, lengths, middle, move_mouse, neap_dead_end, number, open_device,
+  prompt_shown, shift, store_save, stored_save, swipe, tap_at, wait_for_lookout,
 }
 import ./keys
 import ./recorded { save, save_with_waiting }
@@ -113,9 +113,7 @@ test "a card that's lifted by Enter during a drag isn't dropped in place of the 
 }
 
 test "a dragged card stays under the pointer when the page is scrolled" {
-  tab = open_tab("/")
-  tab.resize(800, 800)
-  wait(1s)
+  tab = open_device(800, 800, has_touch: false, is_animated: true)
   carry(tab, "shell 5 on Fulmar", 350.0, 300.0)
   before = tab.bounding_box(css(".dragged"))
   tab.scroll_by(css("#harbor"), 0.0, 100.0)
@@ -126,9 +124,7 @@ test "a dragged card stays under the pointer when the page is scrolled" {
 test "a dragged card is drawn where it would land, however the page scrolls before and during" {
   set_time_limit(2m)
   (width, height) = each((620, 620), (800, 800))
-  tab = open_tab("/")
-  tab.set_reduced_motion(true)
-  tab.resize(width, height)
+  tab = open_device(width, height, has_touch: false)
   tab.scroll_by(css("#harbor"), 0.0, 30.0)
   tab.hover("shell 4 on the coil")
   tab.pointer_down()
@@ -184,15 +180,6 @@ test "whatever interrupts it, a drag moves just the card that was pressed, or no
   expect 0 < drop_count < 24
 }
 
-// Gives how far the page has scrolled.
-fn swipe(tab: BrowserTab, from: Point, to: Point) -> F64 {
-  page = tab.bounding_box(css("main"))
-  tab.finger_down(css("main"), from.x - page.x, from.y - page.y)
-  tab.finger_move(css("main"), to.x - page.x, to.y - page.y)
-  tab.finger_up()
-  page.y - tab.bounding_box(css("main")).y
-}
-
 fn hull(tab: BrowserTab, berth: Int) -> Point { middle(tab.bounding_boxes(css(".hull"))[berth]) }
 
 fn swipe_up_to_quay(tab: BrowserTab, berth: Int) -> F64 {
@@ -227,9 +214,9 @@ test "on a phone, a tap on a hull picks up its end card, and a finger drags from
 test "a mouse can drag an end card by its boat" {
   tab = open_device(375, 667, has_touch: false)
   (from, to) = (hull(tab, 3), hull(tab, 4))
-  tab.point_at(css("main"), from.x, from.y)
+  move_mouse(tab, from)
   tab.pointer_down()
-  tab.point_at(css("main"), to.x, to.y)
+  move_mouse(tab, to)
   tab.pointer_up()
   expect lengths(tab) == "11 12 7 6 16 11"
 }

@@ -1,5 +1,5 @@
 import test_tabs { BoundingBox, css, open_tab, wait }
-import ./helpers { encloses, is_near, number, shift }
+import ./helpers { encloses, is_near, number, open_device, shift }
 
 with test_tabs
 
@@ -60,17 +60,14 @@ test "the bright cards are those that can be lifted" {
 }
 
 test "the coil's top card shows all of its suit in a window 900 pixels wide" {
-  tab = open_tab("/")
-  tab.resize(900, 600)
-  wait(1s)
+  tab = open_device(900, 600, has_touch: false, is_animated: true)
   card = tab.bounding_box(css(".on-coil.loose"))
   expect encloses(card, tab.bounding_box(css(".on-coil.loose .pip")))
 }
 
 test "every suit mark is inside its card, on both sides of each change of layout" {
   set_time_limit(2m)
-  tab = open_tab("/")
-  tab.set_reduced_motion(true)
+  tab = open_device(320, 600, has_touch: false)
   for width in [320, 480, 639, 640, 859, 860, 979, 980, 1920] {
     tab.resize(width, 600)
     wait(100ms)

@@ -19,15 +19,24 @@ import ./voyage { Voyage }
 pub const boat_names: List<Text> = ["Avocet", "Bittern", "Curlew", "Dunlin", "Eider", "Fulmar"]
 pub const dealt_lengths = "11 12 7 10 12 11"
 
-// A touch screen gets taller buttons than a mouse does.
-pub fn open_device(width: Int, height: Int, has_touch: Bool = true) -> BrowserTab {
+// Opens the page in a window of this size, and lets it settle. A touch screen gets taller buttons
+// than a mouse does. Unless it's animated, cards land at once, which makes a test quicker.
+pub fn open_device(
+  width: Int,
+  height: Int,
+  has_touch: Bool = true,
+  is_animated: Bool = false,
+) -> BrowserTab {
   tab = open_blank_tab()
   if has_touch { tab.add_touch_screen() }
-  tab.set_reduced_motion(true)
-  tab.set_frame_rate(10)
+  if not is_animated {
+    tab.set_reduced_motion(true)
+    tab.set_frame_rate(10)
+  }
+
   tab.resize(width, height)
   tab.visit("/")
-  wait(100ms)
+  wait(if is_animated { 1s } else { 100ms })
   tab
 }
 
@@ -89,9 +98,20 @@ pub fn shift(tab: BrowserTab, cards: Str, to: Str) {
   tab.click("Put on {to}")
 }
 
-// These take points in the window, so the page mustn't have been scrolled.
+// The gestures below take points in the window, as a bounding box gives them, however the page has
+// been scrolled.
+fn on_page(tab: BrowserTab, point: Point) -> Point {
+  page = tab.bounding_box(css("main"))
+  Point { x: point.x - page.x, y: point.y - page.y }
+}
+
+pub fn move_mouse(tab: BrowserTab, point: Point) {
+  at = on_page(tab, point)
+  tab.point_at(css("main"), at.x, at.y)
+}
+
 pub fn click_at(tab: BrowserTab, point: Point) {
-  tab.point_at(css("main"), point.x, point.y)
+  move_mouse(tab, point)
   tab.pointer_down()
   tab.pointer_up()
 }
@@ -99,15 +119,23 @@ pub fn click_at(tab: BrowserTab, point: Point) {
 pub fn drag_to(tab: BrowserTab, cards: Str, point: Point) {
   tab.hover(cards)
   tab.pointer_down()
-  tab.point_at(css("main"), point.x, point.y)
+  move_mouse(tab, point)
   tab.pointer_up()
 }
 
-// This takes a point in the window, however the page has been scrolled.
 pub fn tap_at(tab: BrowserTab, point: Point) {
-  page = tab.bounding_box(css("main"))
-  tab.finger_down(css("main"), point.x - page.x, point.y - page.y)
+  at = on_page(tab, point)
+  tab.finger_down(css("main"), at.x, at.y)
   tab.finger_up()
+}
+
+// Gives how far that scrolled the page.
+pub fn swipe(tab: BrowserTab, from: Point, to: Point) -> F64 {
+  (start, end) = (on_page(tab, from), on_page(tab, to))
+  tab.finger_down(css("main"), start.x, start.y)
+  tab.finger_move(css("main"), end.x, end.y)
+  tab.finger_up()
+  on_page(tab, from).y - start.y
 }
 
 // Four numbers in a row give a point just inside each corner.

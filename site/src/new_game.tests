@@ -1,5 +1,5 @@
 import test_tabs { css, open_tab, role }
-import ./helpers { dealt_lengths, encloses, lengths, nearly_won, shift, store_save }
+import ./helpers { dealt_lengths, encloses, lengths, nearly_won, open_device, shift, store_save }
 import ./recorded { recording, save }
 
 with test_tabs
@@ -63,9 +63,7 @@ test "the dialog warns of just those games that have steps and aren't won" {
 }
 
 test "the warning is in view from each control that can deal, even if the dialog has to scroll" {
-  tab = open_tab("/")
-  tab.set_reduced_motion(true)
-  tab.resize(667, 300)
+  tab = open_device(667, 300, has_touch: false)
   for button in ["Draw anyway", "New game"] { tab.click(button) }
   for control in [css("[value=neap]"), "Deal number", "Deal"] {
     tab.hover(control)

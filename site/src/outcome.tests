@@ -85,9 +85,7 @@ test "Escape leaves the game and its placard as they were, and other keys wait f
 }
 
 test "a double click or tap doesn't agree, even if the button that does comes up under it" {
-  tab = open_tab("/")
-  tab.set_reduced_motion(true)
-  tab.resize(568, 420)
+  tab = open_device(568, 420, has_touch: false)
   for button in ["Draw anyway", "Start over"] { tab.click(button) }
   agree = tab.bounding_box("Erase and start over")
   tab.press("escape")
@@ -107,8 +105,7 @@ test "a double click or tap doesn't agree, even if the button that does comes up
 
 test "a lost game's three buttons fit its placard" {
   set_time_limit(2m)
-  tab = open_tab("/")
-  tab.set_reduced_motion(true)
+  tab = open_device(320, 568, has_touch: false)
   tab.click("Draw anyway")
   for (width, height) in [(320, 568), (375, 667), (568, 320), (640, 800), (860, 600)] {
     tab.resize(width, height)

@@ -1,15 +1,16 @@
 import test_tabs { BrowserTab, css, open_tab, wait }
 import extra/sortable/dragging { Point }
-import ./helpers { click_at, corner, dealt_lengths, drag_to, lengths, middle, prompt_shown, shift }
+import ./helpers {
+  click_at, corner, dealt_lengths, drag_to, lengths, middle, open_device, prompt_shown, shift,
+  swipe, tap_at,
+}
 
 with test_tabs
 
 test "a card that's put on a bare bollard is tied to it" {
   (width, height) = each((1280, 800), (375, 667))
   is_dragged = each(true, false)
-  tab = open_tab("/")
-  tab.resize(width, height)
-  wait(1s)
+  tab = open_device(width, height, has_touch: false, is_animated: true)
   shift(tab, "shell 6 + shell 5 on Fulmar", "Curlew")
   bollard = middle(tab.bounding_boxes(css(".bollard"))[5])
   if is_dragged {
@@ -48,13 +49,11 @@ fn put_at(tab: BrowserTab, gesture: Gesture, point: Point) -> Text {
     :drag => drag_to(tab, card, point)
     :tap => {
       tab.tap(card)
-      tab.finger_down(css("main"), point.x, point.y)
-      tab.finger_up()
+      tap_at(tab, point)
     }
     :slide => {
-      tab.finger_down(card, 10.0, 40.0)
-      tab.finger_move(css("main"), point.x, point.y)
-      tab.finger_up()
+      place = tab.bounding_box(card)
+      _ = swipe(tab, Point { x: place.x + 10.0, y: place.y + 40.0 }, point)
     }
   }
 
@@ -67,10 +66,7 @@ fn put_at(tab: BrowserTab, gesture: Gesture, point: Point) -> Text {
 test "all of a bollard counts as its rope, and the coil and its quay as the coil, by any gesture" {
   set_time_limit(4m)
   (width, height) = each((320, 568), (667, 375), (1280, 800))
-  tab = open_tab("/")
-  tab.set_reduced_motion(true)
-  tab.resize(width, height)
-  wait(1s)
+  tab = open_device(width, height, has_touch: false)
   bollards = tab.bounding_boxes(css(".bollard"))
   top = tab.bounding_box("shell 4 on the coil")
   bottom = tab.bounding_box("star 4, buried on the coil")

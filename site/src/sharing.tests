@@ -1,7 +1,7 @@
-import test_tabs { BoundingBox, BrowserTab, css, open_blank_tab, open_tab, role, wait }
+import test_tabs { BoundingBox, BrowserTab, css, open_blank_tab, open_tab, wait }
 import ./helpers {
-  chosen, dealt_lengths, encloses, hour_button, lengths, nearly_won, shift, store_save, stored_save,
-  warnings,
+  chosen, dealt_lengths, encloses, hour_button, lengths, nearly_won, open_device, shift, store_save,
+  stored_save, warnings,
 }
 import ./recorded { recording, save, save_with_waiting }
 
@@ -254,9 +254,8 @@ Refusing is Copier {
 
 test "a browser that won't copy shows the whole link" with Copier = Refusing {} {
   (width, height) = each((375, 667), (568, 320))
-  tab = open_tab(spring_42)
-  tab.set_reduced_motion(true)
-  tab.resize(width, height)
+  tab = open_device(width, height, has_touch: false)
+  tab.visit(spring_42)
   tab.click("Copy link")
   expect tab.texts(css("#link")).map(it => after_site(it)) == [spring_42]
   expect not tab.is_visible("Link copied.") and not tab.overflows_horizontally(css("#link"))
@@ -268,9 +267,7 @@ test "a browser that won't copy shows the whole link" with Copier = Refusing {} 
 
 test "Copy link is by New game, and its answer is in view and covers neither" {
   (width, height) = each((1280, 720), (375, 667), (320, 568), (700, 900), (568, 320))
-  tab = open_tab("/")
-  tab.set_reduced_motion(true)
-  tab.resize(width, height)
+  tab = open_device(width, height, has_touch: false)
   tab.click("Copy link")
   window = BoundingBox { x: 0.0, y: 0.0, width: F64(width), height: F64(height) }
   answer = tab.bounding_box(css(".toast", showing: "Link copied."))
