@@ -1,9 +1,9 @@
 import random
-import test_tabs { BoundingBox, BrowserTab, css, open_tab, wait }
+import test_tabs { BrowserTab, css, open_tab, wait }
 import extra/sortable/dragging { Point }
 import ./helpers {
-  boat_names, chosen, counts, eight_hazards, encloses, hour_button, middle, neap_dead_end,
-  nearly_won, number, open_device, prompt_shown, store_save, tap_at,
+  boat_names, check_in_view, chosen, counts, eight_hazards, hour_button, middle, neap_dead_end,
+  nearly_won, number, open_device, overlapping, prompt_shown, store_save, tap_at, window_box,
 }
 import ./recorded { recording, save }
 
@@ -73,6 +73,22 @@ test "taking every hint wins, and the page keeps the rules at every hour" {
     == ["1 won, best {move_count} moves", "Not won yet", "Not won yet"]
 }
 
+test "clicking and typing at random breaks nothing" {
+  set_time_limit(2m)
+  tab = open_tab("/")
+  tab.run_random_steps(120)
+}
+
+const needed_for_play = ".stock, .face, .hull, .nameplate, #moves-left, .buttons button"
+
+// A step would scroll to its target, so this also checks that none has had to.
+fn check_play_in_view(tab: BrowserTab, width: Int, height: Int) {
+  check_in_view(tab, width, height, "#deal, #prompt, {needed_for_play}")
+  expect not tab.overflows_horizontally(
+    css("html, aside, #hours, .hour, .go-back, .buttons button")
+  )
+}
+
 test "on a phone, the whole fleet and the Draw button are in view, and a boat lifts its end card" {
   tab = open_device(360, 700, has_touch: false, is_animated: true)
   expect not tab.overflows_horizontally(css("html"))
@@ -89,80 +105,6 @@ test "on a phone, the whole fleet and the Draw button are in view, and a boat li
   expect tab.bounding_box(css(".stock")).y >= 0.0
 }
 
-const needed_for_play = ".stock, .face, .hull, .nameplate, #moves-left, .buttons button"
-
-fn check_in_view(tab: BrowserTab, width: Int, height: Int) {
-  window = BoundingBox { x: 0.0, y: 0.0, width: F64(width), height: F64(height) }
-  expect tab.bounding_boxes(css(needed_for_play)).filter(it => not encloses(window, it)) == []
-  expect tab.bounding_box(css("html")) == window
-}
-
-test "on a phone that's held sideways, taking every hint wins with no scrolling" {
-  set_time_limit(4m)
-  (width, height) = each((800, 380), (667, 375))
-  tab = open_device(width, height, has_touch: false)
-  for _ in 0..24 {
-    loop {
-      tab.tap("Hint")
-      check_in_view(tab, width, height)
-
-      // The print on the ropes is a pixel smaller than a card of one fathom.
-      expect tab.bounding_boxes(css(".on-rope")).all(card => card.height >= 13.0)
-      if prompt_shown(tab) == "The pilot would draw now." { break }
-      tab.tap(css(".destination:not(.faint)"))
-    }
-
-    tab.tap("Draw")
-  }
-
-  expect tab.is_visible("The fleet is safe")
-  check_in_view(tab, width, height)
-}
-
-test "on any phone held sideways, all that play needs is in view, and no placard hides it" {
-  set_time_limit(4m)
-  steps: Text = each("", eight_hazards, "{eight_hazards} -", recording(:neap).steps)
-  tab = open_device(568, 320, has_touch: false)
-  store_save(tab, save(:neap, steps))
-  for (width, height) in [(568, 320), (667, 375), (740, 300), (800, 380), (860, 412), (956, 440)] {
-    tab.resize(width, height)
-    wait(100ms)
-    check_in_view(tab, width, height)
-    expect not tab.overflows_horizontally(css("html, aside, .buttons button"))
-    notice = tab.bounding_box(css("#warning, #outcome"))
-    expect not tab.bounding_boxes(css(needed_for_play)).any(it => it.overlaps(notice))
-  }
-}
-
-test "on a phone that's held sideways, the controls stay put, and a deal brings the hours back" {
-  tab = open_device(667, 375, has_touch: false, is_animated: true)
-  tab.tap("New game")
-  wait(1s)
-  check_in_view(tab, 667, 375)
-  tab.tap("Deal")
-  wait(1s)
-  draw = tab.bounding_box(css(".draw"))
-  for place in tab.bounding_boxes(css("#hours, #warning")) {
-    expect place.y >= draw.y + draw.height
-  }
-}
-
-test "in a low window, a deal brings the controls back" {
-  tab = open_device(1100, 560, has_touch: false, is_animated: true)
-  before = tab.bounding_box(css("#moves-left"))
-  for button in ["New game", "Deal"] { tab.click(button) }
-  wait(1s)
-  expect tab.bounding_box(css("#moves-left")) == before
-}
-
-// A step would scroll to its target, so this also checks that none has had to.
-fn check_unscrolled(tab: BrowserTab, width: Int, height: Int, more: Str) {
-  window = BoundingBox { x: 0.0, y: 0.0, width: F64(width), height: F64(height) }
-  places = tab.bounding_boxes(css("#deal, {needed_for_play}")) + tab.bounding_boxes(css(more))
-  expect (width, places.filter(it => not encloses(window, it))) == (width, [])
-  expect not tab.overflows_horizontally(css("html, aside, #hours, .hour, .go-back"))
-}
-
 test "at 375 by 667, looking ahead, a move and a draw need no scrolling" {
   set_time_limit(2m)
   tab = open_device(375, 667, has_touch: false)
@@ -173,7 +115,8 @@ test "at 375 by 667, looking ahead, a move and a draw need no scrolling" {
     ("Draw", "+1"),
   ] {
     tab.tap(target)
-    check_unscrolled(tab, 375, 667, ".hour, .count, .notices :is(h2, strong)")
+    check_play_in_view(tab, 375, 667)
+    check_in_view(tab, 375, 667, ".hour, .count, .notices :is(h2, strong)")
     expect chosen(tab) == ahead
   }
 
@@ -192,7 +135,8 @@ test "at 375 by 667, the hour is in view with all that play needs, and with Go b
     for target in targets.split_text(", ") { tab.tap(target) }
     wait(100ms)
     expect tab.is_visible(css("#hour")) and tab.texts(css("#hour")) == ["Hour {hour} of 24"]
-    check_unscrolled(tab, 375, 667, "#hour, #prompt, .hour, #dead-end, .go-back")
+    check_play_in_view(tab, 375, 667)
+    check_in_view(tab, 375, 667, "#hour, .hour, #dead-end, .go-back")
   }
 
   expect tab.is_enabled("Go back to hour 2")
@@ -207,65 +151,62 @@ test "on any upright phone, the hour shares one line with the moves, to the end 
     tab.resize(width, height)
     wait(100ms)
     expect tab.is_visible(css("#hour")) and tab.texts(css("#hour")) == ["Hour {hour} of 24"]
-    check_unscrolled(tab, width, height, "#hour")
+    check_play_in_view(tab, width, height)
+    check_in_view(tab, width, height, "#hour")
     expect (width, tab.bounding_box(css("#moves-left")).height < 24.0) == (width, true)
   }
 }
 
-test "on a phone, either way up, a dead end and Go back need no scrolling, nor does the placard's" {
+test "on an upright phone, a dead end and Go back need no scrolling, nor does the placard's" {
   set_time_limit(4m)
   steps: Text = each(neap_dead_end, "{neap_dead_end} -", "{eight_hazards} -")
   tab = open_device(375, 667, has_touch: false)
   store_save(tab, save(:neap, steps))
-  for (width, height) in [(375, 667), (390, 750), (568, 320), (667, 375), (740, 300), (956, 440)] {
+  for (width, height) in [(375, 667), (390, 750)] {
     tab.resize(width, height)
     wait(100ms)
     expect tab.is_enabled(css(".go-back"))
-    check_unscrolled(tab, width, height, "#dead-end, .go-back")
+    check_play_in_view(tab, width, height)
+    check_in_view(tab, width, height, "#dead-end, .go-back")
   }
 }
 
-// Nothing has to be scrolled to, and no notice lies over any of it.
-fn check_playable(tab: BrowserTab, width: Int, height: Int, offers_go_back: Bool) {
-  expect tab.is_visible(css(".go-back:enabled")) == offers_go_back
-  check_unscrolled(tab, width, height, "#prompt, .go-back")
-  expect tab.bounding_box(css("html")).height == F64(height)
-  notices = tab.bounding_boxes(css("#warning, #dead-end, #outcome"))
-  covered =
-    tab.bounding_boxes(css(needed_for_play)).filter(place => notices.any(it => it.overlaps(place)))
+// With the controls beside the harbor, the page has nothing to scroll, and no notice lies over
+// play.
+fn check_side_by_side(tab: BrowserTab, width: Int, height: Int) {
+  check_play_in_view(tab, width, height)
+  expect tab.bounding_box(css("html")) == window_box(width, height)
+  covered = overlapping(tab, needed_for_play, "#warning, #dead-end, #outcome")
   expect (width, height, covered) == (width, height, [])
 }
 
-test "wide phones and small tablets, held sideways, show the deal, its dead end and its loss" {
-  set_time_limit(3m)
-  steps: Text = each("", neap_dead_end, "{neap_dead_end} -")
-  tab = open_device(1005, 412)
-  store_save(tab, save(:neap, steps))
-  for (width, height) in [
-    (1005, 412), (1005, 330), (1096, 411), (853, 480), (853, 533), (800, 600), (640, 480),
-  ] {
-    tab.resize(width, height)
-    wait(200ms)
-    check_playable(tab, width, height, offers_go_back: steps != "")
-  }
-}
+const sideways_sizes: List<(Int, Int)> = [
+  // These are phones and small tablets, with and without the browser's bars.
+  (667, 375), (740, 300), (800, 380), (800, 600), (853, 480), (853, 533), (860, 412), (956, 440),
+  (1005, 330), (1005, 412), (1096, 411),
 
-// These are at the limits, and on both sides of each change in the layout or the harbor's drawing.
-const sideways_edges: List<(Int, Int)> = [
+  // These are at the limits, and on both sides of each change in the layout or the harbor's
+  // drawing.
   (568, 320), (568, 567), (639, 479), (640, 480), (859, 559), (859, 858), (860, 559), (860, 560),
   (860, 859), (939, 480), (979, 560), (980, 719), (980, 720), (2560, 320), (2560, 1440),
 ]
 
+// These moves make Avocet's rope 42 fathoms long.
+const long_rope = "F0A o6A D1A E0A"
+
 test "any window that's wider than it's high shows all that play needs, from 568 by 320 up" {
   set_time_limit(5m)
-  (steps, offers_go_back) = each(
-    ("F0A o6A D1A E0A", false),
-    (neap_dead_end[..], true),
-    ("{eight_hazards} -"[..], true),
-    (recording(:neap).steps[..], false),
+  (steps, offers_go_back): (Text, Bool) = each(
+    ("", false),
+    (long_rope, false),
+    (eight_hazards, false),
+    ("{eight_hazards} -", true),
+    (neap_dead_end, true),
+    ("{neap_dead_end} -", true),
+    (recording(:neap).steps, false),
   )
   has_touch = each(true, false)
-  tab = open_device(568, 320, has_touch)
+  tab = open_device(1005, 412, has_touch)
   store_save(tab, save(:neap, steps))
   var rng = random.new(steps.size + Int(has_touch))
   drawn = List.filled_by(15, _ => {
@@ -273,15 +214,54 @@ test "any window that's wider than it's high shows all that play needs, from 568
     (width, 320 + rng.below(min(width - 320, 500)))
   })
 
-  for (width, height) in sideways_edges + drawn {
+  for (width, height) in sideways_sizes + drawn {
     tab.resize(width, height)
     wait(200ms)
-    check_playable(tab, width, height, offers_go_back)
+    check_side_by_side(tab, width, height)
+    expect tab.is_visible(css(".go-back:enabled")) == offers_go_back
+    if offers_go_back { check_in_view(tab, width, height, "#dead-end, .go-back") }
   }
 }
 
-test "clicking and typing at random breaks nothing" {
-  set_time_limit(2m)
-  tab = open_tab("/")
-  tab.run_random_steps(120)
+test "on a phone that's held sideways, taking every hint wins with no scrolling" {
+  set_time_limit(4m)
+  (width, height) = each((800, 380), (667, 375))
+  tab = open_device(width, height, has_touch: false)
+  for _ in 0..24 {
+    loop {
+      tab.tap("Hint")
+      check_side_by_side(tab, width, height)
+
+      // The print on the ropes is a pixel smaller than a card of one fathom.
+      expect tab.bounding_boxes(css(".on-rope")).all(card => card.height >= 13.0)
+      if prompt_shown(tab) == "The pilot would draw now." { break }
+      tab.tap(css(".destination:not(.faint)"))
+    }
+
+    tab.tap("Draw")
+  }
+
+  expect tab.is_visible("The fleet is safe")
+  check_side_by_side(tab, width, height)
+}
+
+test "on a phone that's held sideways, the controls stay put, and a deal brings the hours back" {
+  tab = open_device(667, 375, has_touch: false, is_animated: true)
+  tab.tap("New game")
+  wait(1s)
+  check_side_by_side(tab, 667, 375)
+  tab.tap("Deal")
+  wait(1s)
+  draw = tab.bounding_box(css(".draw"))
+  for place in tab.bounding_boxes(css("#hours, #warning")) {
+    expect place.y >= draw.y + draw.height
+  }
+}
+
+test "in a low window, a deal brings the controls back" {
+  tab = open_device(1100, 560, has_touch: false, is_animated: true)
+  before = tab.bounding_box(css("#moves-left"))
+  for button in ["New game", "Deal"] { tab.click(button) }
+  wait(1s)
+  expect tab.bounding_box(css("#moves-left")) == before
 }

@@ -93,6 +93,23 @@ pub fn encloses(outer: BoundingBox, inner: BoundingBox) -> Bool {
     and outer.y <= inner.y < inner.y + inner.height <= outer.y + outer.height
 }
 
+pub fn window_box(width: Int, height: Int) -> BoundingBox {
+  BoundingBox { x: 0.0, y: 0.0, width: F64(width), height: F64(height) }
+}
+
+// The selector has to match something, and each match has to be wholly inside the window.
+pub fn check_in_view(tab: BrowserTab, width: Int, height: Int, selector: Str) {
+  outside =
+    tab.bounding_boxes(css(selector)).filter(it => not encloses(window_box(width, height), it))
+  expect (width, height, selector, outside) == (width, height, selector, [])
+}
+
+// Gives the matches of one selector that overlap any match of another.
+pub fn overlapping(tab: BrowserTab, selector: Str, other: Str) -> List<BoundingBox> {
+  others = tab.bounding_boxes(css(other))
+  tab.bounding_boxes(css(selector)).filter(place => others.any(it => it.overlaps(place)))
+}
+
 pub fn shift(tab: BrowserTab, cards: Str, to: Str) {
   tab.click(cards)
   tab.click("Put on {to}")

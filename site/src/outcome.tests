@@ -1,8 +1,8 @@
 import random
-import test_tabs { BoundingBox, BrowserTab, css, open_tab, wait }
+import test_tabs { BrowserTab, css, open_tab, wait }
 import ./helpers {
-  dealt_lengths, eight_hazards, encloses, lengths, nearly_won, open_device, shift, store_save,
-  warnings,
+  check_in_view, dealt_lengths, eight_hazards, encloses, lengths, nearly_won, open_device,
+  overlapping, shift, store_save, warnings,
 }
 import ./recorded { save, save_with_waiting }
 
@@ -121,21 +121,15 @@ fn scroll_to_foot(tab: BrowserTab) {
   wait(100ms)
 }
 
-// The controls stay put in the side panel, so what's scrolled behind them is out of view too.
-fn placard_in_view(tab: BrowserTab, width: Int, height: Int) -> List<Text> {
+fn check_placard_shows(tab: BrowserTab, width: Int, height: Int, expected: [Text]) {
   wait(200ms)
-  window = BoundingBox { x: 0.0, y: 0.0, width: F64(width), height: F64(height) }
-  covers = tab.bounding_boxes(css("main > header, [aria-label=Controls]"))
-  parts = css("#outcome h2, #outcome button")
-  words = tab.texts(parts)
-  var seen = List<Text>()
-  for at, place in tab.bounding_boxes(parts) {
-    if encloses(window, place) and not covers.any(it => it.overlaps(place)) { seen.push(words[at]) }
-  }
+  parts = "#outcome h2, #outcome button"
+  expect tab.texts(css(parts)) == expected and tab.bounding_boxes(css(parts)).size == expected.size
+  check_in_view(tab, width, height, parts)
 
-  placard = tab.bounding_box(css("#outcome"))
-  expect not tab.bounding_boxes(css(".nameplate")).any(plate => plate.overlaps(placard))
-  seen
+  // The controls stay put in the side panel, so what's scrolled behind them is out of view too.
+  hidden = overlapping(tab, parts, "main > header, [aria-label=Controls]")
+  expect (width, height, hidden + overlapping(tab, ".nameplate", "#outcome")) == (width, height, [])
 }
 
 const first_loss: List<Text> = [
@@ -151,14 +145,14 @@ test "on a phone that's scrolled down to New game, a loss, a redone loss and a w
   for button in ["Draw anyway", "Redo"] {
     scroll_to_foot(tab)
     tab.tap(button)
-    expect placard_in_view(tab, width, height) == first_loss
+    check_placard_shows(tab, width, height, first_loss)
     tab.tap("Take back the draw")
   }
 
   store_save(tab, save(:neap, nearly_won(:neap)))
   scroll_to_foot(tab)
   tab.tap("Draw")
-  expect placard_in_view(tab, width, height) == victory
+  check_placard_shows(tab, width, height, victory)
 }
 
 test "whatever step ends a game, and however the page was scrolled, its placard comes into view" {
@@ -187,7 +181,7 @@ test "whatever step ends a game, and however the page was scrolled, its placard 
         else => tab.press("r")
       }
 
-      expect (width, height, placard_in_view(tab, width, height)) == (width, height, expected)
+      check_placard_shows(tab, width, height, expected)
     }
   }
 }

@@ -1,7 +1,7 @@
-import test_tabs { BoundingBox, BrowserTab, css, open_blank_tab, open_tab, wait }
+import test_tabs { BrowserTab, css, open_blank_tab, open_tab, wait }
 import ./helpers {
-  chosen, dealt_lengths, encloses, hour_button, lengths, nearly_won, open_device, shift, store_save,
-  stored_save, warnings,
+  check_in_view, chosen, dealt_lengths, hour_button, lengths, nearly_won, open_device, overlapping,
+  shift, store_save, stored_save, warnings,
 }
 import ./recorded { recording, save, save_with_waiting }
 
@@ -259,8 +259,7 @@ test "a browser that won't copy shows the whole link" with Copier = Refusing {} 
   tab.click("Copy link")
   expect tab.texts(css("#link")).map(it => after_site(it)) == [spring_42]
   expect not tab.is_visible("Link copied.") and not tab.overflows_horizontally(css("#link"))
-  window = BoundingBox { x: 0.0, y: 0.0, width: F64(width), height: F64(height) }
-  expect encloses(window, tab.bounding_box(css("#link")))
+  check_in_view(tab, width, height, "#link")
   tab.click("Done")
   expect shows_start(tab, "Spring tides, deal 42", spring_42_lengths)
 }
@@ -269,9 +268,9 @@ test "Copy link is by New game, and its answer is in view and covers neither" {
   (width, height) = each((1280, 720), (375, 667), (320, 568), (700, 900), (568, 320))
   tab = open_device(width, height, has_touch: false)
   tab.click("Copy link")
-  window = BoundingBox { x: 0.0, y: 0.0, width: F64(width), height: F64(height) }
-  answer = tab.bounding_box(css(".toast", showing: "Link copied."))
-  expect encloses(window, answer) and not tab.overflows_horizontally(css("html, aside, footer *"))
+  expect tab.is_visible(css(".toast", showing: "Link copied."))
+  check_in_view(tab, width, height, ".toast")
+  expect not tab.overflows_horizontally(css("html, aside, footer *"))
   expect tab.texts(css("footer button")) == ["How to play", "New game", "Copy link"]
-  expect not tab.bounding_boxes(css("footer button")).any(it => it.overlaps(answer))
+  expect overlapping(tab, "footer button", ".toast") == []
 }
