@@ -2,12 +2,25 @@ import random
 import test_tabs { BrowserTab, css, open_tab, wait }
 import extra/sortable/dragging { Point }
 import ./helpers {
-  boat_names, check_in_view, chosen, counts, eight_hazards, hour_button, middle, neap_dead_end,
-  nearly_won, number, open_device, overlapping, prompt_shown, store_save, tap_at, window_box,
+  boat_names, check_in_view, chosen, counts, eight_hazards, hour_button, lengths, middle,
+  neap_dead_end, nearly_won, number, open_device, overlapping, prompt_shown, shift, store_save,
+  tap_at, warnings, window_box,
 }
 import ./recorded { recording, save }
 
 with test_tabs
+
+test "README.md's first hour plays as it says" {
+  tab = open_tab("/")
+  expect tab.is_visible("Neap tides, deal 1") and warnings(tab) == ["Curlew will snap 1 short"]
+  expect tab.is_visible("Next draw, the water falls to 8 fathoms below the quay.")
+  expect lengths(tab) == "11 12 7 10 12 11"
+  shift(tab, "shell 4 on the coil", "Curlew")
+  expect lengths(tab) == "11 12 11 10 12 11" and tab.is_visible("No harbor warning")
+  expect tab.is_visible("3 moves left this hour")
+  tab.click("Draw")
+  expect tab.is_visible("Hour 1 of 24") and tab.is_visible("4 moves left this hour")
+}
 
 const neap_day = "7 8 9 10 11 11 11 10 9 8 7 7 7 8 9 11 12 13 13 12 11 9 8 7 7"
 
@@ -28,16 +41,16 @@ fn lengths_of_columns(tab: BrowserTab) -> List<Int> {
 // Works out the warning from the cards on the screen, as a player would, and compares the page's.
 fn check_screen(tab: BrowserTab, hour: Int) {
   next_drop = number(neap_day.split(' ').list()[hour + 1])
-  lengths = lengths_of_columns(tab)
-  slack = lengths.map(length => max(length - next_drop, 0))
+  ropes = lengths_of_columns(tab)
+  slack = ropes.map(length => max(length - next_drop, 0))
   plates = tab.texts(css(".nameplate"))
   warned = tab.texts(css(".warned"))
   notice = tab.texts(css("#warning")).join("")
   for berth, name in boat_names {
     hits_left = berth > 0 and slack[berth - 1] + slack[berth] > 10
     hits_right = berth < 5 and slack[berth] + slack[berth + 1] > 10
-    is_in_danger = lengths[berth] < next_drop or hits_left or hits_right
-    expect plates[berth] == "{name} {lengths[berth]}"
+    is_in_danger = ropes[berth] < next_drop or hits_left or hits_right
+    expect plates[berth] == "{name} {ropes[berth]}"
     expect notice.contains(name) == is_in_danger and warned.has(plates[berth]) == is_in_danger
   }
 

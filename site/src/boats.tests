@@ -14,6 +14,18 @@ const long_ropes = """
   o13B o12F E2A o11C - A7E E3A F3o A6F - - o14E - - C3o -
   """
 
+test "a line is frayed just while its rope doesn't reach the water, whatever the warning says" {
+  tab = open_tab("/")
+  expect tab.count(css(".frayed")) == 0 and tab.texts(css(".warned")) == ["Curlew 7"]
+  shift(tab, "fish 4 on Dunlin", "the coil")
+  expect lengths(tab) == "11 12 7 6 12 11" and tab.count(css(".frayed")) == 1
+
+  // Each boat is drawn straight after its line.
+  expect tab.texts(css(".frayed + .boat")) == ["Dunlin 6"]
+  tab.click("Undo")
+  expect tab.count(css(".frayed")) == 0
+}
+
 // Lists the neighbors whose hulls overlap at the same depth, each pair by its left berth.
 fn touching(tab: BrowserTab) -> List<Int> {
   hulls = tab.bounding_boxes(css(".hull"))

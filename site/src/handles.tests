@@ -40,6 +40,20 @@ test "a run moves as one, and the warning names every boat that it endangers" {
   expect lengths(tab) == "11 10 18 6 12 2"
 }
 
+test "an empty coil's place is lit, and takes any card" {
+  tab = open_tab("/?tides=neap&deal=30")
+  expect lengths(tab) == "10 11 7 12 11 11"
+  shift(tab, "anchor 5 on the coil", "Bittern")
+  place = tab.bounding_box("shell 3 on the coil")
+  shift(tab, "shell 3 on the coil", "Curlew")
+  expect tab.count(css(".on-coil")) == 0
+  tab.click("fish 1 on Avocet")
+  expect tab.bounding_box(css("[aria-label='Put on the coil'] .glow")) == place
+  tab.click("Put on the coil")
+  expect lengths(tab) == "9 16 10 12 11 11" and tab.is_visible("1 move left this hour")
+  expect tab.is_visible("fish 1 on the coil")
+}
+
 test "cards that can't move say why" {
   tab = open_tab("/")
   tab.click("star 6, buried on Curlew")

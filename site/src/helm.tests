@@ -4,6 +4,16 @@ import ./recorded { recording, save, save_with_waiting }
 
 with test_tabs
 
+test "with no moves left and no warning, the prompt says to draw" {
+  tab = open_tab("/")
+  shift(tab, "shell 4 on the coil", "Dunlin")
+  shift(tab, "shell 4 on Dunlin", "Curlew")
+  shift(tab, "shell 5 on Fulmar", "Avocet")
+  shift(tab, "shell 5 on Avocet", "Fulmar")
+  expect tab.is_visible("0 moves left this hour") and tab.is_visible("No harbor warning")
+  expect prompt_shown(tab) == "That's all for this hour. Draw to move the tide."
+}
+
 test "a hint lifts the card and lights one end, but doesn't make the move" {
   tab = open_tab("/")
   tab.double_click("Hint")

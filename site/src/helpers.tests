@@ -115,6 +115,18 @@ pub fn shift(tab: BrowserTab, cards: Str, to: Str) {
   tab.click("Put on {to}")
 }
 
+// Takes every hint until this hour begins.
+pub fn follow_hints(tab: BrowserTab, hour: Int) {
+  while not tab.is_visible("Hour {hour} of 24") {
+    tab.press("h")
+    if prompt_shown(tab) == "The pilot would draw now." {
+      tab.press("d")
+    } else {
+      tab.click(css(".destination:not(.faint)"))
+    }
+  }
+}
+
 // The gestures below take points in the window, as a bounding box gives them, however the page has
 // been scrolled.
 fn on_page(tab: BrowserTab, point: Point) -> Point {

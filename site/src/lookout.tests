@@ -1,7 +1,7 @@
 import test_tabs { BrowserTab, css, open_tab }
 import ./helpers {
-  before_last_draw, lengths, neap_dead_end, prompt_shown, shift, spring_dead_end, store_save,
-  stored_save, wait_for_lookout,
+  before_last_draw, follow_hints, lengths, neap_dead_end, prompt_shown, shift, spring_dead_end,
+  store_save, stored_save, wait_for_lookout,
 }
 import ./recorded { save, save_with_waiting }
 
@@ -98,16 +98,23 @@ test "Go back is offered through a dead end and its loss, and the hints win from
   expect tab.is_visible("Hour 2 of 24") and tab.is_visible("4 moves left this hour")
   expect lengths(tab) == "10 10 10 10 12 11" and offered(tab) == ""
   expect prompt_shown(tab) == "You're back at the start of hour 2. The game can be won from here."
-  while not tab.is_disabled("Hint") {
-    tab.press("h")
-    if prompt_shown(tab) == "The pilot would draw now." {
-      tab.press("d")
-    } else {
-      tab.click(css(".destination:not(.faint)"))
-    }
-  }
-
+  follow_hints(tab, 24)
   expect tab.is_visible("The fleet is safe") and offered(tab) == ""
+}
+
+test "Go back from a loss in the second tide undoes just its draw, which Redo brings back" {
+  set_time_limit(3m)
+  tab = open_tab("/")
+  follow_hints(tab, 14)
+  expect lengths(tab) == "14 10 13 14 12 11"
+  tab.click("Draw anyway")
+  expect tab.is_visible("Trouble in hour 15") and tab.is_visible("Bittern's rope snapped.")
+  wait_for_lookout()
+  tab.click("Go back to hour 14")
+  expect tab.is_visible("Hour 14 of 24") and tab.is_visible("4 moves left this hour")
+  expect lengths(tab) == "14 10 13 14 12 11"
+  tab.click("Redo")
+  expect tab.is_visible("Trouble in hour 15") and tab.is_disabled("Redo")
 }
 
 test "Go back passes an hour that hints don't win from, and its steps wait through a reload" {

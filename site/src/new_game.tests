@@ -1,5 +1,7 @@
 import test_tabs { css, open_tab, role }
-import ./helpers { dealt_lengths, encloses, lengths, nearly_won, open_device, shift, store_save }
+import ./helpers {
+  dealt_lengths, encloses, lengths, nearly_won, number, open_device, shift, store_save,
+}
 import ./recorded { recording, save }
 
 with test_tabs
@@ -14,6 +16,21 @@ test "a chosen deal has its own cards, and is the same for a friend" {
     expect tab.is_visible("Neap tides, deal 2") and lengths(tab) == "12 12 7 11 9 11"
     expect tab.count(css(".held")) == 0 and tab.count(role(:dialog)) == 0
   }
+}
+
+test "the numbers that are offered are from 1 to 9999, and aren't all the same" {
+  set_time_limit(2m)
+  tab = open_tab("/")
+  var offered = Set<Int>()
+  for _ in 0..20 {
+    tab.click("New game")
+    offer = number(tab.value("Deal number"))
+    tab.click("Deal")
+    expect 1 <= offer <= 9999 and tab.is_visible("Neap tides, deal {offer}")
+    offered.add(offer)
+  }
+
+  expect offered.size > 1
 }
 
 test "today's deal on spring tides has three moves an hour, and its own tide table" {

@@ -7,6 +7,23 @@ import ./helpers {
 
 with test_tabs
 
+fn gauge_marks(tab: BrowserTab) -> Text { tab.texts(css(".gauge text")).join(" ") }
+
+test "the gauge marks every fathom, or every fifth when a long rope has shrunk the scale" {
+  tab = open_tab("/")
+  expect gauge_marks(tab) == "1 2 3 4 5 6 7 8 9 10 11 12 13 14 15 16"
+  for cards in [
+    "shell 6 + shell 5 on Fulmar",
+    "shell 4 on the coil",
+    "fish 4 on Dunlin",
+    "fish 6 + fish 6 on Eider",
+  ] {
+    shift(tab, cards, "Avocet")
+  }
+
+  expect lengths(tab) == "42 12 7 6 0 0" and gauge_marks(tab) == "5 10 15 20 25 30 35 40"
+}
+
 test "a card that's put on a bare bollard is tied to it" {
   (width, height) = each((1280, 800), (375, 667))
   is_dragged = each(true, false)
