@@ -1,4 +1,5 @@
 @import "stet/look";
+@import "./layouts.css";
 
 @palette { color: #e9b949; gray: cool }
 
@@ -34,15 +35,6 @@ dialog {
 
 .dark button:not(.primary, .danger, .plain, .light *):enabled:hover {
   background: #2c5163;
-}
-
-/* Toasts keep clear of the buttons at the office's foot. On a phone, they go just above them. */
-.toasts {
-  --toasts-inset: auto auto 12px 12px;
-}
-
-@media (width < 860px) and (orientation: portrait), (width < 520px) {
-  .toasts { --toasts-inset: auto 12px 60px auto; }
 }
 
 h2 {

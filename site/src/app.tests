@@ -118,6 +118,35 @@ test "on a phone, the whole fleet and the Draw button are in view, and a boat li
   expect tab.bounding_box(css(".stock")).y >= 0.0
 }
 
+// Tells the layouts apart by where the office is, and by whether the title shows.
+fn layout_shown(tab: BrowserTab) -> Text {
+  if tab.bounding_box(css("#office")).x == 0.0 { return "upright" }
+  if tab.is_visible(css("h1")) { "desk" } else { "sideways" }
+}
+
+test "each window gets the layout that layouts.css names, and a sky if its harbor is high enough" {
+  set_time_limit(2m)
+  tab = open_device(1280, 800)
+  for (width, height, layout, has_sky) in [
+    (860, 560, "desk", true),
+    (860, 1200, "desk", true),
+    (860, 559, "sideways", true),
+    (859, 858, "sideways", true),
+    (520, 480, "sideways", true),
+    (520, 479, "sideways", false),
+    (859, 859, "upright", true),
+    (640, 640, "upright", true),
+    (639, 750, "upright", true),
+    (639, 749, "upright", false),
+    (519, 320, "upright", false),
+  ] {
+    tab.resize(width, height)
+    wait(200ms)
+    shown = (layout_shown(tab), tab.count(css(".gulls")) > 0)
+    expect (width, height, shown) == (width, height, (layout, has_sky))
+  }
+}
+
 test "at 375 by 667, looking ahead, a move and a draw need no scrolling" {
   set_time_limit(2m)
   tab = open_device(375, 667, has_touch: false)

@@ -22,9 +22,3 @@ h2 {
   width: 11em;
   padding-inline: 0;
 }
-
-@media (width < 860px), (height < 560px) {
-  section { gap: 4px; padding: 6px 10px; }
-  h2 { gap: 6px; font-size: 16px; }
-  .go-back { width: 10em; font-size: 13px; }
-}

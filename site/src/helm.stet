@@ -7,7 +7,7 @@ pub view Helm() {
   live is_safe = session.game.warning().is_empty()
   live moves_left: Int = if session.game.is_over() { 0 } else { session.game.moves_left }
 
-  <section aria-label="Controls">
+  <section id="helm" aria-label="Controls">
     <p id="moves-left">
       <b id="hour">"Hour {session.game.hour()} of {last_hour}"</b>
       <strong>"{@moves_left.with_noun("move", "moves")} left this hour"</strong>

@@ -21,7 +21,8 @@ pub fn Layout.new(width: F64, height: F64, lengths: [Int]) -> Layout {
   Layout { width, height, depth: max(usual_depth, lengths.max() else 0) }
 }
 
-// app.css only makes the harbor this low in a short window. It then has no sky.
+// A low harbor has no sky. layouts.css keeps an upright window's harbor at 470 or less, or at 490
+// or more, to choose a side of this height.
 pub fn Layout.is_low(self) -> Bool { @height < 480.0 }
 
 pub fn Layout.is_compact(self) -> Bool { @width < 640.0 or @is_low() }

@@ -128,7 +128,7 @@ fn check_placard_shows(tab: BrowserTab, width: Int, height: Int, expected: [Text
   check_in_view(tab, width, height, parts)
 
   // The controls stay put in the side panel, so what's scrolled behind them is out of view too.
-  hidden = overlapping(tab, parts, "main > header, [aria-label=Controls]")
+  hidden = overlapping(tab, parts, "main > header, #helm")
   expect (width, height, hidden + overlapping(tab, ".nameplate", "#outcome")) == (width, height, [])
 }
 

@@ -49,12 +49,3 @@ button.hour { background: #21404f; cursor: pointer; }
 
 .count :global(svg) { width: 10px; height: 10px; }
 .count.clear { background: var(--night); color: var(--calm); }
-
-/* On a phone only the figures come first, so that they're nearer the cards. */
-@media (width < 860px), (height < 560px) {
-  header, p { order: 1; margin: 0; }
-  svg { max-height: 130px; }
-  .hour { min-height: 46px; padding: 2px 0; font-size: 14px; line-height: 1; }
-  small { font-size: 12px; }
-  .count { margin-top: 2px; padding: 0 2px; gap: 1px; }
-}
