@@ -12,6 +12,7 @@ import ./outcome { Outcome }
 import ./session
 import ./sharing { BrowserCopier, Copier, CopyByHand }
 import ./spyglass
+import ./start_over
 import ./tide_chart { TideChart }
 import ./voyage
 import ./warning { Outlook, Warning }
@@ -19,13 +20,13 @@ import ./warning { Outlook, Warning }
 with Copier = BrowserCopier {}
 
 // Start over erases nothing until the player has agreed.
-claim before session.start_over() { dialog.confirm returned true }
+claim before start_over.erase_game() { dialog.confirm returned true }
 
 // A link's cards come from the same function as New game's.
-claim before session.begin_linked(deal) { voyage.deal returned deal }
+claim before sharing.begin_linked(deal) { voyage.deal returned deal }
 
 // A link only erases a game that has nothing to lose, unless the player has agreed.
-claim before session.begin_linked(_) {
+claim before sharing.begin_linked(_) {
   link.effect returned :deal_at_once or dialog.confirm returned true
 }
 

@@ -5,6 +5,7 @@ import ./session
 import ./spyglass
 import ./tides { Tides }
 import ./voyage { DealNumber }
+import ./words
 
 // A random deal's number is short enough to tell a friend.
 const random_deals = 9999
@@ -46,7 +47,7 @@ pub view NewGame(on.close) {
         "New game"
       </h2>
       if session.is_worth_keeping {
-        <strong class="caution" role="alert">"Dealing ends the game that you're playing."</strong>
+        <strong class="caution" role="alert">{words.dealing_ends_game}</strong>
       }
       <div class="levels" role="radiogroup" aria-label="Tides">
         for choice in Tides.all {

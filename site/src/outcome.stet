@@ -1,6 +1,7 @@
 // The placard that goes up when a game ends. It leaves the boats in view.
 import ./dead_end { GoBack }
 import ./session
+import ./start_over
 import ./words
 
 pub view Outcome(on.new_game) {
@@ -29,6 +30,6 @@ view Wreck() {
   <div id="what-next">
     <GoBack/>
     <button on.click={session.undo()}>"Take back the draw"</button>
-    <button on.click={session.ask_to_start_over()}>"Start over"</button>
+    <button on.click={start_over.ask()}>"Start over"</button>
   </div>
 }

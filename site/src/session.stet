@@ -1,12 +1,11 @@
 // The game that's being played, and what the player is doing in it.
 import storage
-import widgets/dialog
-import widgets/toasts
 import ./game { Step }
-import ./link
 import ./logbook { Logbook, Win }
 import ./lookout
 import ./pilot
+import ./sharing
+import ./start_over
 import ./tableau { Grip, Move, Pile }
 import ./voyage { Deal, Voyage }
 import ./words
@@ -51,15 +50,8 @@ pub fn let_go() {
 // Whatever the player had begun was meant for the game that another tab has just changed.
 fn abandon() {
   let_go()
-  ask_to_start_over.stop()
-  if open_link.running {
-    open_link.stop()
-    toasts.show(
-      "Another tab has changed the game, so the link wasn't opened.",
-      kind: :warning,
-      duration: 0s,
-    )
-  }
+  start_over.withdraw_question()
+  sharing.withdraw_question()
 }
 
 pub fn lift(grip: Grip) {
@@ -126,42 +118,8 @@ pub fn redo() {
 // Returns false if this tab had to catch up instead.
 pub fn begin(take deal: Deal) -> Bool { change_to(Voyage { deal }) }
 
-pub fn start_over() { _ = begin(@current.deal) }
-
-pub action ask_to_start_over() {
-  skip if running
-
-  // A tab that's behind catches up, and doesn't ask about a game that has gone.
-  if not change_to(@current) { return }
-  is_agreed = await dialog.confirm(
-    "Start over?",
-    detail: "Undo can still rescue this game. Starting over erases it.",
-    accept: "Erase and start over",
-    decline: "Keep this game",
-    is_destructive: true,
-  )
-  if is_agreed { start_over() }
-}
-
-pub action open_link(take deal: Deal) {
-  restart if running
-
-  is_wanted = match link.effect(@current, deal) {
-    :carry_on => false
-    :deal_at_once => true
-    :ask_first => await dialog.confirm(
-      "Open {deal.tides.name} deal {deal.number}?",
-      detail: "Dealing ends the game that you're playing.",
-      accept: "Erase and deal",
-      decline: "Keep this game",
-      is_destructive: true,
-    )
-  }
-
-  if is_wanted { begin_linked(deal) }
-}
-
-pub fn begin_linked(take deal: Deal) { _ = begin(deal) }
+// Returns true if this tab had missed another's play.
+pub fn catch_up() -> Bool { not change_to(@current) }
 
 // The pilot hands the player the cards to move, and leaves the move to them.
 pub fn ask_pilot() {

@@ -83,25 +83,6 @@ test "a tab that has fallen behind doesn't call matching cards a mismatch" {
   expect prompt_shown(tab) == "Get ready for the hours ahead, or draw to move the tide."
 }
 
-test "a tab that has fallen behind doesn't start over a game that it never showed" {
-  tab = open_tab("/")
-  tab.click("Draw anyway")
-  store_save(tab, save(:neap, "o6C - o6D - - -"), is_heard: false)
-  tab.click("Start over")
-  expect lengths(tab) == "11 12 11 14 12 11" and tab.is_visible("Hour 4 of 24")
-}
-
-test "agreeing to start over can't erase a game that another tab has since rescued" {
-  is_heard = each(true, false)
-  rescued = save(:neap, "o6C -")
-  tab = open_tab("/")
-  for button in ["Draw anyway", "Start over"] { tab.click(button) }
-  store_save(tab, rescued, is_heard: is_heard)
-  if not is_heard { tab.click("Erase and start over") }
-  expect tab.count(css("dialog")) == 0 and stored_save(tab) == rescued
-  expect lengths(tab) == "11 12 11 10 12 11" and tab.is_visible("Hour 1 of 24")
-}
-
 test "a tab that has fallen behind warns of the game that a deal would end, and then deals" {
   tab = open_tab("/")
   store_save(tab, save(:neap, "o6C - o6D - - -"), is_heard: false)

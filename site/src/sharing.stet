@@ -5,7 +5,8 @@ import widgets/dialog
 import widgets/toasts
 import ./link
 import ./session
-import ./voyage
+import ./voyage { Deal }
+import ./words
 
 live asked = link.read(router.query("tides"), router.query("deal"))
 
@@ -17,14 +18,46 @@ task follow_link {
     :broken => toasts.show("That link doesn't name a deal.", kind: :warning, duration: 0s)
     :to(tides, number) => {
       deal = voyage.deal(tides, number)
-      session.open_link(deal)
+      open_link(deal)
 
       // The link stays, to be bookmarked, for as long as a reload would leave the game alone.
-      await until not session.open_link.running and link.effect(session.current, deal) != :carry_on
+      await until not open_link.running and link.effect(session.current, deal) != :carry_on
     }
   }
 
   router.replace("/")
+}
+
+action open_link(take deal: Deal) {
+  restart if running
+
+  is_wanted = match link.effect(session.current, deal) {
+    :carry_on => false
+    :deal_at_once => true
+    :ask_first => await dialog.confirm(
+      "Open {deal.tides.name} deal {deal.number}?",
+      detail: words.dealing_ends_game,
+      accept: "Erase and deal",
+      decline: "Keep this game",
+      is_destructive: true,
+    )
+  }
+
+  if is_wanted { begin_linked(deal) }
+}
+
+// This has a name of its own so that two claims in app.stet can say when it may be called.
+pub fn begin_linked(take deal: Deal) { _ = session.begin(deal) }
+
+// Another tab has changed the game that a link may be asking about.
+pub fn withdraw_question() {
+  if not open_link.running { return }
+  open_link.stop()
+  toasts.show(
+    "Another tab has changed the game, so the link wasn't opened.",
+    kind: :warning,
+    duration: 0s,
+  )
 }
 
 // A test can't make the browser's own clipboard refuse, but it can stand in for this.

@@ -4,6 +4,9 @@ import ./game { Game }
 import ./hazards { Hazard, shared_slack, swinging_room }
 import ./tableau { Grip, Move, Pile, Tableau }
 
+// New game and a link both warn with this.
+pub const dealing_ends_game = "Dealing ends the game that you're playing."
+
 pub fn fathoms(count: Int) -> Text { count.with_noun("fathom", "fathoms") }
 
 // The next draw's hazards "will" happen, and a later hour's only "would".
