@@ -2,6 +2,7 @@
 import page
 import extra/sortable/dragging { Point }
 import ./game { Game }
+import ./hand
 import ./layout { Layout }
 import ./session
 import ./tableau { Grip }
@@ -20,9 +21,9 @@ task follow_harbor {
   })
 }
 
-live drag = dragging.drag<Grip>(on.lift: lift(value), on.drop: drop(), on.cancel: session.let_go())
+live drag = dragging.drag<Grip>(on.lift: lift(value), on.drop: drop(), on.cancel: hand.let_go())
 live pointer = Point { x: @drag.pointer.x - @corner.x, y: @drag.pointer.y - @corner.y }
-live holds_pressed_cards = @press?.game == session.game and @press?.grip == session.held
+live holds_pressed_cards = @press?.game == session.game and @press?.grip == hand.held
 
 // The page doesn't scroll under a finger that has hold of a card.
 pub live is_pressed = @drag.is_pressed
@@ -39,7 +40,7 @@ const held_nudge = Point { x: 3.0, y: 7.0 }
 
 // A card's button also gets the presses on its boat, and a browser gives it any touch that's near.
 fn is_on_card(grip: Grip, event: PointerEvent) -> Bool {
-  is_held = session.held is some(held) and held.covers(grip)
+  is_held = hand.held is some(held) and held.covers(grip)
   nudge = if is_held { held_nudge } else { Point { x: 0.0, y: 0.0 } }
   0.0 <= event.x <= event.width + nudge.x and 0.0 <= event.y <= event.height + nudge.y
 }
@@ -56,7 +57,7 @@ pub fn begin(grip: Grip, event: PointerEvent) {
 }
 
 fn lift(grip: Grip) {
-  if @press?.game == session.game { session.lift(grip) }
+  if @press?.game == session.game { hand.lift(grip) }
 }
 
 fn drop() {
@@ -65,8 +66,8 @@ fn drop() {
   harbor = page.rect("#harbor") else return
   scene = Layout(harbor.width, harbor.height, session.game.tableau.lengths())
   if scene.pile_at(@drag.pointer.x - harbor.x, @drag.pointer.y - harbor.y) is some(pile) {
-    session.put_on(pile)
+    hand.put_on(pile)
   } else {
-    session.let_go()
+    hand.let_go()
   }
 }

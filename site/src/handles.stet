@@ -3,6 +3,7 @@
 import icons { Icon }
 import ./cards { Card }
 import ./carrying
+import ./hand
 import ./layout { Area, Layout }
 import ./session
 import ./tableau { Grip, Move, Pile, piles }
@@ -15,7 +16,7 @@ pub view Handles(layout: Layout) {
       for start, card in session.game.tableau.cards(pile) {
         <Handle layout={layout} grip={Grip { pile, start }} card={card}/>
       }
-      if session.held is some(grip) {
+      if hand.held is some(grip) {
         move = Move { grip, to: pile }
         if session.game.tableau.allows(move) { <Destination layout={layout} move={move}/> }
         if pile is :rope(berth) { <Bollard area={layout.bollard(berth)} move={move}/> }
@@ -74,19 +75,19 @@ view Handle(layout: Layout, grip: Grip, card: Card) {
     class.loose={@is_loose}
     class.rope-end={grip.pile != :coil and session.game.tableau.gripped(grip).size == 1}
     aria-label="{@name} on {words.pile_name(grip.pile)}"
-    aria-pressed={session.held == grip}
+    aria-pressed={hand.held == grip}
     tabindex={if @is_loose { 0 } else { -1 }}
     disabled={session.game.is_over()}
     on.pointerdown={if @is_loose { carrying.begin(grip, event) }}
     on.touchmove={if carrying.is_pressed { event.prevent_default() }}
-    on.click={session.toggle(grip)}
+    on.click={hand.toggle(grip)}
   ></Spot>
 }
 
 // What was clicked is about to go, so the focus follows the card.
 fn put_down(move: Move) {
   card = copy session.game.tableau.gripped(move.grip).first() else return
-  session.put_on(move.to)
+  hand.put_on(move.to)
   Window.focus("card-{card.id}")
 }
 
@@ -112,7 +113,7 @@ view Destination(layout: Layout, move: Move) {
   <Spot
     area={@zone}
     class="destination"
-    class.faint={session.suggested is some(pile) and pile != move.to}
+    class.faint={hand.suggested is some(pile) and pile != move.to}
     aria-label="Put on {words.pile_name(move.to)}"
     on.click={put_down(move)}
   >

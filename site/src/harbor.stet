@@ -7,6 +7,7 @@ import ./carrying
 import ./fleet { fleet_size }
 import ./forecast { Forecast }
 import ./game { Game }
+import ./hand
 import ./handles { Handles }
 import ./layout { Layout }
 import ./quay { Gauge, PileNames, Quay, Water }
@@ -57,7 +58,7 @@ view Faces(layout: Layout) {
   <div class="layer" aria-hidden="true">
     <Inks/>
     for placed in layout.place(session.game.tableau) key placed.card.id {
-      is_held = session.held is some(grip) and grip.covers(placed.grip)
+      is_held = hand.held is some(grip) and grip.covers(placed.grip)
       <CardFace
         card={placed.card}
         area={placed.area}

@@ -1,5 +1,7 @@
 // The hour's moves, a line on what to do next, and the buttons that drive the game.
 import icons { Icon }
+import ./hints
+import ./prompt
 import ./session
 import ./tides { last_hour }
 
@@ -15,7 +17,7 @@ pub view Helm() {
         <span class="token" class.used={move >= @moves_left}></span>
       }
     </p>
-    <p id="prompt" role="status">{session.prompt}</p>
+    <p id="prompt" role="status">{prompt.text}</p>
     <div class="buttons">
       <button
         class="draw"
@@ -32,7 +34,7 @@ pub view Helm() {
       <button disabled={session.current.waiting.is_empty()} on.click={session.redo()}>
         <Icon name={icons.redo_2}/>"Redo"
       </button>
-      <button disabled={session.game.is_over()} on.click={session.ask_pilot()}>
+      <button disabled={session.game.is_over()} on.click={hints.ask_pilot()}>
         <Icon name={icons.compass}/>"Hint"
       </button>
     </div>

@@ -1,6 +1,8 @@
 // The keyboard's shortcuts. One list feeds both the keys and the help.
 import widgets/shortcuts { Command }
 import ./carrying
+import ./hand
+import ./hints
 import ./session
 import ./spyglass
 import ./tableau { Pile }
@@ -34,12 +36,12 @@ pub fn press(event: KeyEvent) {
   // A stray key mustn't take away the cards that are being dragged.
   if carrying.offset is not none and order is not (:let_go | :look(_)) { return }
   match order {
-    :reach(pile) => session.reach(pile)
+    :reach(pile) => hand.reach(pile)
     :draw => session.draw()
     :undo => session.undo()
     :redo => session.redo()
-    :hint => session.ask_pilot()
+    :hint => hints.ask_pilot()
     :look(hours) => spyglass.look(spyglass.ahead + hours)
-    :let_go => session.let_go()
+    :let_go => hand.let_go()
   }
 }

@@ -5,6 +5,7 @@ import ./session
 import ./spyglass
 import ./tides { Tides }
 import ./voyage { DealNumber }
+import ./wins
 import ./words
 
 // A random deal's number is short enough to tell a friend.
@@ -85,7 +86,7 @@ view Level(level: Tides, is_chosen: Bool, on.choose) {
       on.change={on.choose()}
     />
     <strong>{level.title}</strong>
-    <small class="record">{session.logged.summary(level)}</small>
+    <small class="record">{wins.logged.summary(level)}</small>
     <small class="terms">
       "The water falls up to {@range} fathoms. {level.moves_an_hour} moves an hour."
     </small>

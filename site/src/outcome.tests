@@ -1,6 +1,9 @@
 import random
 import test_tabs { BrowserTab, css, open_tab, wait }
-import ./helpers { check_in_view, dealt_lengths, eight_hazards, encloses, lengths, nearly_won, open_device, overlapping, shift, store_save, warnings }
+import ./helpers {
+  check_in_view, dealt_lengths, eight_hazards, encloses, lengths, nearly_won, open_device,
+  overlapping, shift, store_save, warnings,
+}
 import ./recorded { save, save_with_waiting }
 
 with test_tabs
