@@ -97,6 +97,8 @@ main .toasts { --toasts-inset: auto auto 12px 12px; }
   }
 
   main h1 { font-size: 19px; }
+
+  /* office.stet sets this height after Go back. */
   #office { gap: 10px; min-height: var(--kept-height); padding: 10px 12px 16px; }
 
   /* Toasts go just above the buttons at the page's foot. */

@@ -26,13 +26,6 @@ h1 i {
   font-weight: 400;
 }
 
-aside {
-  display: flex;
-  flex-direction: column;
-  grid-area: office;
-  overflow-y: auto;
-}
-
 #deal {
   color: var(--mist);
   font-size: 13px;

@@ -8,6 +8,7 @@ import ./keys
 import ./link
 import ./lookout
 import ./new_game { NewGame }
+import ./office { Office }
 import ./outcome { Outcome }
 import ./session
 import ./sharing { BrowserCopier, Copier, CopyByHand }
@@ -44,7 +45,7 @@ view Page() {
       </p>
     </header>
     <Harbor/>
-    <aside id="office" style.--kept-height="{dead_end.kept_height}px">
+    <Office>
       if session.game.is_over() { <Outcome on.new_game={@is_choosing_deal = true}/> }
       <Helm/>
       <TideChart game={session.game}/>
@@ -60,7 +61,7 @@ view Page() {
         <button on.click={@is_choosing_deal = true}>"New game"</button>
         <button on.click={sharing.copy_link()}>"Copy link"</button>
       </footer>
-    </aside>
+    </Office>
     if @is_choosing_deal { <NewGame on.close={@is_choosing_deal = false}/> }
     if @is_reading_help {
       <Help moves_an_hour={session.game.tides.moves_an_hour} on.close={@is_reading_help = false}/>

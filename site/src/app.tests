@@ -299,11 +299,3 @@ test "on a phone that's held sideways, the controls stay put, and a deal brings 
     expect place.y >= draw.y + draw.height
   }
 }
-
-test "in a low window, a deal brings the controls back" {
-  tab = open_device(1100, 560, has_touch: false, is_animated: true)
-  before = tab.bounding_box(css("#moves-left"))
-  for button in ["New game", "Deal"] { tab.click(button) }
-  wait(1s)
-  expect tab.bounding_box(css("#moves-left")) == before
-}

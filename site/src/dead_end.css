@@ -16,9 +16,3 @@ h2 {
   gap: 8px;
   font-size: 19px;
 }
-
-/* Its two labels get the same room. */
-.go-back {
-  width: 11em;
-  padding-inline: 0;
-}

@@ -59,6 +59,15 @@ pub fn outlook(tab: BrowserTab) -> List<Text> { tab.texts(css("#outlook h2, #out
 // A test's worker takes 10 ms, and the way back is only sought once a dead end has been found.
 pub fn wait_for_lookout() { wait(50ms) }
 
+pub fn dead_end_shown(tab: BrowserTab) -> Text { tab.texts(css("#dead-end h2")).join("") }
+
+pub fn go_back_offer(tab: BrowserTab) -> Text {
+  wait_for_lookout()
+  tab.texts(css(".go-back")).join("")
+}
+
+pub const pilot_agrees = "The pilot sees no way to clear this warning. This hour is a dead end."
+
 // These end in dead ends, in hour 3 of the first neap deal and in hour 2 of the first spring one.
 pub const neap_dead_end = "A4C - B3A - -"
 pub const spring_dead_end = "B2C - C0A A3C -"

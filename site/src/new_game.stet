@@ -1,6 +1,7 @@
 // The dialog for choosing the tides and a deal.
 import locale
 import widgets/dialog
+import ./office
 import ./session
 import ./spyglass
 import ./tides { Tides }
@@ -32,10 +33,7 @@ pub view NewGame(on.close) {
     if not session.begin(voyage.deal(@level, chosen)) { return }
     spyglass.lower()
     on.close()
-
-    // In a small window, the button that opens this dialog is far below the controls and the cards.
-    Window.scroll("office", 0, 0)
-    Window.scroll_to("harbor")
+    office.show_deal()
   }
 
   <dialog.Dialog aria-label="New game" on.close={on.close()}>

@@ -1,17 +1,12 @@
 // The placard that goes up when a game ends. It leaves the boats in view.
-import ./dead_end { GoBack }
+import ./go_back { GoBack }
+import ./office
 import ./session
 import ./start_over
 import ./words
 
 pub view Outcome(on.new_game) {
-  // It's at the top of the office or of the page, and either may have been scrolled. Its buttons
-  // can still be out of view from there, if the window is very low or has been zoomed.
-  task come_into_view {
-    Window.scroll("office", 0, 0)
-    Window.scroll("html", 0, 0)
-    Window.scroll_into_view("what-next")
-  }
+  task come_into_view { office.show_placard() }
 
   <section id="outcome" class="light" class.lost={session.game.is_lost()} role="alert">
     if session.game.is_won() { <Victory on.new_game={on.new_game()}/> } else { <Wreck/> }

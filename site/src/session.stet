@@ -2,14 +2,11 @@
 import storage
 import ./game { Step }
 import ./hand
-import ./lookout
-import ./prompt
 import ./sharing
 import ./start_over
 import ./tableau { Move }
 import ./voyage { Deal, Voyage }
 import ./wins
-import ./words
 
 const first_voyage = Voyage { deal: voyage.deal(:neap, 1) }
 
@@ -45,11 +42,11 @@ pub fn undo() {
   _ = change_to(earlier)
 }
 
-pub fn go_back() {
-  :go_back(to) = lookout.offer else return
+// Returns false if this tab had to catch up instead.
+pub fn undo_to(taken: Size) -> Bool {
   var earlier = copy @current
-  earlier.undo_to(to.steps.size)
-  if change_to(earlier) { prompt.say(words.fresh_start(@game)) }
+  earlier.undo_to(taken)
+  change_to(earlier)
 }
 
 pub fn redo() {

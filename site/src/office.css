@@ -1,0 +1,6 @@
+aside {
+  display: flex;
+  flex-direction: column;
+  grid-area: office;
+  overflow-y: auto;
+}
