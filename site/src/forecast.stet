@@ -35,7 +35,7 @@ pub view Forecast(game: Game, layout: Layout, ahead: Int) {
 
 view Swing(game: Game, layout: Layout, hour: Hour, berth: Berth) {
   live slack = F64(max(game.tableau.length(berth) - game.tides.drop(hour), 0))
-  live reach = @slack * layout.berth_width() / F64(swinging_room)
+  live half_width = @slack * layout.berth_width() / F64(swinging_room)
 
   <path
     class="swing"
@@ -43,7 +43,7 @@ view Swing(game: Game, layout: Layout, hour: Hour, berth: Berth) {
       .any(hazard => hazard is :collision(_) and hazard.involves(berth))}
     d="M-100 0A100 100 0 0 0 100 0"
     style.translate="{layout.berth_x(berth)}px"
-    style.scale="{@reach / 100.0} {@slack * layout.fathom() / 100.0}"
+    style.scale="{@half_width / 100.0} {@slack * layout.fathom() / 100.0}"
   />
 }
 

@@ -35,7 +35,7 @@ pub fn suggest(move: Move) {
 
 // A pile's key lifts its last card, then each longer run in turn, and then lets go. If the held
 // cards are from another pile, it puts them on this one.
-pub fn reach(pile: Pile) {
+pub fn press_key(pile: Pile) {
   if session.game.is_over() { return }
   if @held is some(grip) and grip.pile != pile { return put_on(pile) }
   held_count = if @held is some(grip) { session.game.tableau.gripped(grip).size } else { 0 }

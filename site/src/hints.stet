@@ -11,6 +11,6 @@ pub fn ask_pilot() {
   hand.let_go()
   plan = if lookout.is_dead_end { none } else { pilot.hint(session.game) }
   moves = plan else return prompt.say_pilot_gave_up()
-  prompt.say(words.advice(session.game.tableau, moves))
+  prompt.say(words.hint(session.game.tableau, moves))
   if moves.first() is some(move) { hand.suggest(move) }
 }

@@ -7,16 +7,16 @@ import ./session
 import ./spyglass
 import ./tableau { Pile }
 
-pub type Order = reach(Pile) | draw | undo | redo | hint | look(hours: Int) | let_go
+pub type Order = pile(Pile) | draw | undo | redo | hint | look(hours: Int) | let_go
 
 pub const commands: List<Command<Order>> = [
-  Command { id: :reach(:rope(0)), label: "Avocet", keys: "1" },
-  Command { id: :reach(:rope(1)), label: "Bittern", keys: "2" },
-  Command { id: :reach(:rope(2)), label: "Curlew", keys: "3" },
-  Command { id: :reach(:rope(3)), label: "Dunlin", keys: "4" },
-  Command { id: :reach(:rope(4)), label: "Eider", keys: "5" },
-  Command { id: :reach(:rope(5)), label: "Fulmar", keys: "6" },
-  Command { id: :reach(:coil), label: "The coil", keys: "c" },
+  Command { id: :pile(:rope(0)), label: "Avocet", keys: "1" },
+  Command { id: :pile(:rope(1)), label: "Bittern", keys: "2" },
+  Command { id: :pile(:rope(2)), label: "Curlew", keys: "3" },
+  Command { id: :pile(:rope(3)), label: "Dunlin", keys: "4" },
+  Command { id: :pile(:rope(4)), label: "Eider", keys: "5" },
+  Command { id: :pile(:rope(5)), label: "Fulmar", keys: "6" },
+  Command { id: :pile(:coil), label: "The coil", keys: "c" },
   Command { id: :draw, label: "Draw", keys: "d" },
   Command { id: :undo, label: "Undo", keys: "u" },
   Command { id: :redo, label: "Redo", keys: "r" },
@@ -36,7 +36,7 @@ pub fn press(event: KeyEvent) {
   // A stray key mustn't take away the cards that are being dragged.
   if carrying.offset is not none and order is not (:let_go | :look(_)) { return }
   match order {
-    :reach(pile) => hand.reach(pile)
+    :pile(pile) => hand.press_key(pile)
     :draw => session.draw()
     :undo => session.undo()
     :redo => session.redo()

@@ -62,13 +62,13 @@ pub proof fn stays_stuck(game: Game, move: Move) {
   claim if is_stuck(game) { is_stuck(game.after(:shift(move))) }
 }
 
-// Two games that look the same get the same advice, whatever the order of their stocks.
+// Two games that look the same get the same answers, whatever the order of their stocks.
 pub proof fn stock_is_unseen(a: Game, b: Game) {
   require a.tides == b.tides and a.moves_left == b.moves_left and a.mishaps == b.mishaps
   require identical(a.tableau.ropes, b.tableau.ropes) and identical(a.tableau.coil, b.tableau.coil)
   claim plan(a) == plan(b)
   claim hint(a) == hint(b)
-  claim advice(a) == advice(b)
+  claim planned_step(a) == planned_step(b)
   claim is_stuck(a) == is_stuck(b)
 
   tableau.order_is_hidden(a.tableau, b.tableau)
@@ -83,9 +83,10 @@ fn safe_plan(game: Game) -> List<Move>? {
   none
 }
 
-pub fn advice(game: Game) -> Step? { plan(game).map(moves => first_step(moves)) }
+// How the pilot plays when it tries out a deal. Unlike `hint`, this never falls back on way_out.
+pub fn planned_step(game: Game) -> Step? { plan(game).map(moves => first_step(moves)) }
 
-// What a player does who takes a plan's advice.
+// What a player does first who follows a plan or a hint.
 pub fn first_step(moves: [Move]) -> Step {
   if moves.first() is some(move) { Step.shift(move) } else { Step.draw }
 }
@@ -99,17 +100,18 @@ pub spec fn hints_win(game: Game) -> Bool {
   game.is_legal(step) and hints_win(game.after(step))
 }
 
-// Returns the steps that win if every piece of advice is taken, or none if that doesn't win.
+// Returns the steps that win if the pilot takes each one that it plans, or none if that doesn't
+// win.
 pub fn passage(take game: Game) -> List<Step>? {
   claim if result is some(found) { replayed(old game, found).is_won() }
   claim if result is not none { hints_win(old game) }
 
   var steps = List<Step>()
-  while advice(game) is some(step) {
+  while planned_step(game) is some(step) {
     invariant identical(game, replayed(old game, steps))
     invariant hints_win(game) == hints_win(old game)
 
-    if not game.play(step) { panic("the pilot advised a step that isn't allowed") }
+    if not game.play(step) { panic("the pilot planned a step that isn't allowed") }
     steps.push(step)
   }
 

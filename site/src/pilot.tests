@@ -12,15 +12,15 @@ test "the pilot's plan clears the warning within the hour's moves" {
   expect game.warning().is_empty()
 }
 
-test "the pilot has no advice once the moves are wasted, or the game is over" {
+test "the pilot plans no step once the moves are wasted, or the game is over" {
   var game = Game(:neap, 1)
   for _ in 0..2 {
     expect game.shift(Move { grip: Grip { pile: :rope(5), start: 1 }, to: :rope(0) })
     expect game.shift(Move { grip: Grip { pile: :rope(0), start: 5 }, to: :rope(5) })
   }
 
-  expect advice(game) is none
-  expect game.draw() and advice(game) is none
+  expect planned_step(game) is none
+  expect game.draw() and planned_step(game) is none
 }
 
 test "the pilot's passage wins with its twenty-fourth draw" {

@@ -10,7 +10,7 @@ var remark: Text? = none
 var has_pilot_given_up = false
 
 pub live text = if @has_pilot_given_up {
-  words.no_advice(lookout.is_dead_end)
+  words.no_hint(lookout.is_dead_end)
 } else {
   @remark else words.prompt(session.game, hand.held, lookout.is_dead_end)
 }

@@ -13,7 +13,7 @@ live deal = session.current.deal
 live now = session.game.hour()
 
 // How many coming hours the tide table lists.
-pub live reach = min(furthest_ahead, last_hour - @now)
+pub live hours_listed = min(furthest_ahead, last_hour - @now)
 
 // The task below runs after a change, so an old choice mustn't count in the meantime.
 pub live ahead = if @choice is some(choice) and choice.deal == @deal and choice.made_in == @now {
@@ -32,6 +32,6 @@ task forget {
 pub fn lower() { @choice = none }
 
 pub fn look(hours_ahead: Int) {
-  if session.game.is_over() or not 1 <= hours_ahead <= @reach { return }
+  if session.game.is_over() or not 1 <= hours_ahead <= @hours_listed { return }
   @choice = Choice { deal: @deal, made_in: @now, ahead: hours_ahead }
 }

@@ -21,7 +21,7 @@ pub view TideChart(game: Game) {
       <span>"Hour {game.hour()} of {last_hour}"</span>
     </header>
     <ol id="hours" aria-label="Fathoms down to the water, hour by hour">
-      for ahead in 0..=spyglass.reach {
+      for ahead in 0..=spyglass.hours_listed {
         <li>
           if ahead == 0 or game.is_over() {
             <div class="hour"><Figures game={game} ahead={ahead}/></div>

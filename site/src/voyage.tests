@@ -4,11 +4,11 @@ import ./tableau { Grip, Move }
 
 const splice = Step.shift(Move { grip: Grip { pile: :coil, start: 6 }, to: :rope(2) })
 
-test "every deal starts out safe, and is won by taking every hint" {
+test "every deal starts out safe, and is won by the pilot's planned steps" {
   tides = each(Tides.neap, Tides.middling, Tides.spring)
   var voyage = Voyage { deal: deal(tides, each(1, 2, 5, 20270108, 99999999)) }
   expect voyage.game().tableau.lengths().all(length => 0 <= length - tides.high_water() <= 5)
-  while pilot.advice(voyage.game()) is some(step) { expect voyage.play(step) }
+  while pilot.planned_step(voyage.game()) is some(step) { expect voyage.play(step) }
   expect voyage.game().is_won()
 }
 

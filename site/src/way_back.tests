@@ -18,7 +18,7 @@ fn blundered(level: Tides, number: Int) -> Voyage {
   played
 }
 
-// This and the next are the ticket's rule, worked out the slow way.
+// This and the next are README.md's rule for Go back, worked out the slow way.
 fn wins_by_hints(take game: Game) -> Bool {
   while pilot.hint(game) is some(moves) {
     expect if moves.first() is some(move) { game.shift(move) } else { game.draw() }

@@ -1,5 +1,6 @@
-// A search that can't miss a way to make the fleet safe. It takes the first that it finds, with no
-// thought for later hours, so it's only for when the pilot has no plan.
+// A search that can't miss a way to make the fleet safe, so `pilot.is_stuck` uses it to find dead
+// ends. It takes the first way that it finds, with no thought for later hours, so `pilot.hint` only
+// offers that when the pilot has no plan.
 import ./game { is_moored }
 import ./hazards { Gap, shared_slack, swinging_room }
 import ./tableau { Move, Tableau }

@@ -97,12 +97,12 @@ pub fn fresh_start(game: Game) -> Text {
   "You're back at the start of hour {game.hour()}. The game can be won from here."
 }
 
-pub fn no_advice(is_dead_end: Bool) -> Text {
+pub fn no_hint(is_dead_end: Bool) -> Text {
   reason = if is_dead_end { "This hour is a dead end." } else { "Undo a few steps." }
   "The pilot sees no way to clear this warning. {reason}"
 }
 
-pub fn advice(tableau: Tableau, moves: [Move]) -> Text {
+pub fn hint(tableau: Tableau, moves: [Move]) -> Text {
   move = moves.first() else return "The pilot would draw now."
   rest = if moves.size > 1 {
     "make {(moves.size - 1).with_noun("more move", "more moves")}"

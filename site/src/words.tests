@@ -16,6 +16,6 @@ test "the next step is said to fall, stand or rise as the tide table has it" {
 
 test "a hint names its whole run, and counts the moves that follow" {
   move = Move { grip: Grip { pile: :rope(5), start: 0 }, to: :coil }
-  expect advice(Game(:neap, 1).tableau, [move, move, move])
+  expect hint(Game(:neap, 1).tableau, [move, move, move])
     == "The pilot would move shell 6 + shell 5 to the coil, then make 2 more moves."
 }
