@@ -1,5 +1,5 @@
-/* The page's three layouts. Every rule that depends on the window's size is here, and a part's own
-   sheet has only what it looks like on a desk. Each window has just one layout.
+/* The page's three layouts. Every query on the window's size is here, and a part's own sheet has
+   the look that they all start from. Each window has just one layout.
 
    Layout    Window                                       The office, which has the controls
    Desk      At least 860 wide and 560 high               is beside the harbor, and scrolls alone.
